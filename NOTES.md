@@ -1,0 +1,17 @@
+# Notes
+
+## Open questions
+- **May a span have no length?** The spec doesn't say. Such a span is open at no point, so it would
+  be a cluster that `cluster_at` can't find, with a depth of 0. It's refused for now, and a caller
+  with instants, such as log lines, gives each the smallest length that its type has.
+
+## What must always hold
+1. Two spans are in one cluster exactly when a chain of overlaps connects them.
+2. Spans that merely touch stay apart, and don't pile up.
+3. A cluster's extent runs from its earliest start to its latest end, and its depth is the most
+   spans that are open at one point.
+4. A removal preview shows just the clusters that the removal then leaves.
+5. Adding, resizing or removing a span leaves every other span alone, and a change that's refused
+   changes nothing.
+6. The tree stays balanced, in whatever order the spans come, so finding a cluster never means
+   walking through its spans.

@@ -1,0 +1,2 @@
+# clusters
+A keyed collection of spans that keeps track of the clusters formed by chains of overlap.
