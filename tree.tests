@@ -1,0 +1,60 @@
+type Point = Int where 0 <= it < 8
+type Step = insert(Point, Bool) | remove(u8)
+
+// Takes the steps in a tree and in a sorted list, and returns both.
+fn after(steps: [Step]) -> (Tree<Int>, List<Endpoint<Int>>) {
+  var tree = Tree<Int>.empty(), model = List<Endpoint<Int>>()
+  for serial, step in steps {
+    match step {
+      :insert(point, is_start) => {
+        endpoint = Endpoint<Int> { point, is_start, serial }
+        tree.insert(endpoint)
+        model.push(endpoint)
+        model.sort()
+      }
+      :remove(pick) => if not model.is_empty() {
+        index = Int(pick) % model.size
+        expect tree.remove(index) == model.remove(index)
+      }
+    }
+
+    _ = measured_height(tree)
+  }
+
+  (tree, model)
+}
+
+// Works out a tree's height without trusting the stored one, and checks its balance on the way.
+fn measured_height(tree: Tree<Int>) -> Int {
+  node = tree.root else return 0
+  (left, right) = (measured_height(node.left), measured_height(node.right))
+  expect (left - right).abs() <= 1
+  max(left, right) + 1
+}
+
+test "a tree holds what a sorted list does" (steps: List<Step>) {
+  (tree, model) = after(steps)
+  expect tree.size == model.size
+  for index, endpoint in model {
+    expect tree.get(index) == endpoint and tree.count_before(endpoint) == index
+  }
+}
+
+test "at one point, the ends come before the starts" {
+  (tree, _) = after([:insert(3, true), :insert(3, false), :insert(2, true)])
+  expect List.filled_by(3, index => tree.get(index).serial) == [2, 1, 0]
+}
+
+test "a tree stays balanced as it grows and shrinks, in any order" {
+  stride = each(1, -1, 389)
+  var tree = Tree<Int>.empty()
+  for serial in 0..1000 {
+    tree.insert(Endpoint { point: serial * stride % 1000, is_start: true, serial })
+  }
+
+  expect measured_height(tree) <= 14
+  while tree.size > 0 {
+    _ = tree.remove((stride - 1).floor_mod(tree.size))
+    expect measured_height(tree) == tree.height
+  }
+}
