@@ -1,4 +1,10 @@
-// A balanced (AVL) tree that keeps the endpoints of spans in order.
+// A balanced (AVL) tree that keeps the endpoints of spans in order, and knows how many spans are
+// open between any two of them.
+//
+// A *gap* is a place between endpoints: gap 0 is before the first, and gap `size` is after the
+// last. A gap's *level* is the number of starts before it, less the number of ends. Each subtree
+// counts its own gaps and levels from 0, so a change only touches the totals on its path to the
+// root.
 
 // One end of a span. Endpoints are ordered by their fields, so at any one point the ends come
 // before the starts, which is what keeps spans that merely touch apart. The serial number
@@ -7,19 +13,43 @@ pub data Endpoint<P: Ordered + Owned> { point: P, is_start: Bool, serial: Int }
 
 Endpoint is Ordered
 
+fn Endpoint.level_change(self) -> Int {
+  if @is_start { 1 } else { -1 }
+}
+
 // A tree's totals are kept beside the pointer to its root, so a search can rule a subtree out
 // without loading it.
-pub type Tree<P: Ordered + Owned> { root: Box<Node<P>>?, height: Int, pub readonly size: Int }
+pub type Tree<P: Ordered + Owned> {
+  root: Box<Node<P>>?,
+  height: Int,
+  pub readonly size: Int,
+  last_level: Int,
+  lowest_level: Int,
+  highest_level: Int,
+}
 
 type Node<P: Ordered + Owned> { left: Tree<P>, endpoint: Endpoint<P>, right: Tree<P> }
 
-pub fn Tree.empty() -> Tree<P> { Tree { root: none, height: 0, size: 0 } }
+// The gap that follows the node's own endpoint, which is gap 0 of its right side.
+fn Node.right_gap(self) -> Int { @left.size + 1 }
+
+// The level of that gap.
+fn Node.right_level(self) -> Int { @left.last_level + @endpoint.level_change() }
+
+pub fn Tree.empty() -> Tree<P> {
+  Tree { root: none, height: 0, size: 0, last_level: 0, lowest_level: 0, highest_level: 0 }
+}
 
 // Makes a tree from a node whose two sides differ in height by at most 1.
 fn Tree.of(take node: Box<Node<P>>) -> Tree<P> {
-  height = max(node.left.height, node.right.height) + 1
-  size = node.left.size + 1 + node.right.size
-  Tree { root: node, height, size }
+  Tree {
+    height: max(node.left.height, node.right.height) + 1,
+    size: node.right_gap() + node.right.size,
+    last_level: node.right_level() + node.right.last_level,
+    lowest_level: min(node.left.lowest_level, node.right_level() + node.right.lowest_level),
+    highest_level: max(node.left.highest_level, node.right_level() + node.right.highest_level),
+    root: node,
+  }
 }
 
 // Returns the endpoint that has `index` others before it.
@@ -27,17 +57,54 @@ pub fn Tree.get(self, index: Int) -> read Endpoint<P> {
   node = @root else panic("the index is less than the tree's size")
   if index < node.left.size { return node.left.get(index) }
   if index == node.left.size { return node.endpoint }
-  node.right.get(index - node.left.size - 1)
+  node.right.get(index - node.right_gap())
 }
 
 // Counts the endpoints that come before `bound`, which needn't be in the tree.
 pub fn Tree.count_before(self, bound: Endpoint<P>) -> Int {
   node = @root else return 0
   if node.endpoint < bound {
-    node.left.size + 1 + node.right.count_before(bound)
+    node.right_gap() + node.right.count_before(bound)
   } else {
     node.left.count_before(bound)
   }
+}
+
+pub fn Tree.level(self, gap: Int) -> Int {
+  node = @root else return 0
+  if gap < node.right_gap() { return node.left.level(gap) }
+  node.right_level() + node.right.level(gap - node.right_gap())
+}
+
+// Returns the highest level among the gaps from `first` to `last`, including both.
+pub fn Tree.peak(self, first: Int, last: Int) -> Int {
+  node = @root else return 0
+  if first == 0 and last == @size { return @highest_level }
+  middle = node.right_gap()
+  if last < middle { return node.left.peak(first, last) }
+  on_right = node.right_level() + node.right.peak(max(first - middle, 0), last - middle)
+  if first >= middle { on_right } else { max(node.left.peak(first, middle - 1), on_right) }
+}
+
+// Finds the first gap at or after `gap` whose level is at most `limit`.
+pub fn Tree.next_dip(self, gap: Int, limit: Int) -> Int? {
+  if gap > @size or @lowest_level > limit { return none }
+  node = @root else return 0
+  if node.left.next_dip(gap, limit) is some(found) { return found }
+  middle = node.right_gap()
+  middle + (try node.right.next_dip(max(gap - middle, 0), limit - node.right_level()))
+}
+
+// Finds the last gap at or before `gap` whose level is at most `limit`.
+pub fn Tree.previous_dip(self, gap: Int, limit: Int) -> Int? {
+  if gap < 0 or @lowest_level > limit { return none }
+  node = @root else return 0
+  middle = node.right_gap()
+  if node.right.previous_dip(gap - middle, limit - node.right_level()) is some(found) {
+    return middle + found
+  }
+
+  node.left.previous_dip(gap, limit)
 }
 
 pub fn Tree.insert(edit self, take endpoint: Endpoint<P>) {
@@ -61,7 +128,7 @@ pub fn Tree.remove(edit self, index: Int) -> Endpoint<P> {
   removed = if index < node.left.size {
     node.left.remove(index)
   } else if index > node.left.size {
-    node.right.remove(index - node.left.size - 1)
+    node.right.remove(index - node.right_gap())
   } else {
     successor = node.right.remove(0)
     replace(edit node.endpoint, successor)
