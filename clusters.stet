@@ -4,7 +4,7 @@
 //     var day = SpanMap<Text, Int>.new()
 //     day.add("standup", 900, 930)
 //     day.add("review", 915, 1000)
-//     day.depth_at(920)  // 2
+//     day.cluster_of("review")  // From 900 to 1000, with a depth of 2 and a size of 2.
 //
 // In the costs below, n is the number of spans in the map.
 
@@ -15,6 +15,13 @@ import ./tree { Endpoint, Tree }
 // The points from `start` up to `end`, including `start` but not `end`. So a span that ends where
 // another starts doesn't overlap it.
 pub data Span<P: Ordered + Owned> { start: P, end: P }
+
+// The spans that chains of overlap connect. It describes the map as it was when you asked.
+pub data Cluster<P: Ordered + Owned> {
+  extent: Span<P>,  // From the earliest start to the latest end.
+  depth: Int,       // The most spans that are open at one point.
+  size: Int,        // The number of spans.
+}
 
 // Why a change was refused. The map is then as it was.
 pub type Refusal = duplicate_key | unknown_key | invalid_span
@@ -85,6 +92,40 @@ pub fn SpanMap.remove(edit self, key: K) -> Span<P>? {
 // The number of spans that are open at a point. It takes O(log n) time.
 pub fn SpanMap.depth_at(self, point: P) -> Int {
   if is_comparable(point) { @endpoints.level(@gap_at(point)) } else { 0 }
+}
+
+// The cluster that a key's span is in, or none if the key has no span. It takes O(log n) time.
+pub fn SpanMap.cluster_of(self, key: K) -> Cluster<P>? {
+  entry = try @entries.get(key)
+  (first, last) = @run_around(@endpoints.count_before(entry.closing()))
+  @cluster_between(first, last)
+}
+
+// The cluster that covers a point, or none if no span is open there. It takes O(log n) time.
+pub fn SpanMap.cluster_at(self, point: P) -> Cluster<P>? {
+  if not is_comparable(point) { return none }
+  (first, last) = @run_around(@gap_at(point))
+  if first < last { @cluster_between(first, last) } else { none }
+}
+
+// A cluster's endpoints are a run between two gaps of level 0. This returns the nearest such gaps
+// on each side of `gap`, which are both `gap` itself if no span is open there.
+fn SpanMap.run_around(self, gap: Int) -> (Int, Int) {
+  first = @endpoints.previous_dip(gap, 0) else panic("no span is open before the first endpoint")
+  last = @endpoints.next_dip(gap, 0) else panic("no span is open after the last endpoint")
+  (first, last)
+}
+
+fn SpanMap.cluster_between(self, first: Int, last: Int) -> Cluster<P> {
+  Cluster {
+    extent: @extent_between(first, last),
+    depth: @endpoints.peak(first, last),
+    size: (last - first) / 2,
+  }
+}
+
+fn SpanMap.extent_between(self, first: Int, last: Int) -> Span<P> {
+  Span { start: @endpoints.get(first).point, end: @endpoints.get(last - 1).point }
 }
 
 // The gap that follows all the endpoints at or before a point. Its level is the depth there.

@@ -1,4 +1,4 @@
-import clusters { Span, SpanMap }
+import clusters { Cluster, Span, SpanMap }
 
 // Makes a map whose keys are the spans' positions in the list.
 fn map_of<P: Ordered + Copy + Owned>(spans: [(P, P)]) -> SpanMap<Int, P> {
@@ -7,9 +7,49 @@ fn map_of<P: Ordered + Copy + Owned>(spans: [(P, P)]) -> SpanMap<Int, P> {
   map
 }
 
+fn cluster<P: Ordered + Copy + Owned>(start: P, end: P, depth: Int, size: Int) -> Cluster<P> {
+  Cluster { extent: Span { start, end }, depth, size }
+}
+
 test "a span is open at its start, and not at its end" {
   map = map_of([(1, 3), (3, 5), (2, 4)])
   expect List.filled_by(6, point => map.depth_at(point)) == [0, 1, 2, 2, 1, 0]
+}
+
+test "a chain is one cluster, though its ends don't overlap" {
+  map = map_of([(0, 4), (3, 7), (6, 9)])
+  expect map.cluster_of(each(0..3)) == cluster(0, 9, 2, 3)
+}
+
+test "spans that merely touch stay apart" {
+  map = map_of([(3, 5), (1, 3)])
+  expect map.cluster_at(2) == cluster(1, 3, 1, 1) and map.cluster_at(3) == cluster(3, 5, 1, 1)
+  expect map.cluster_at(0) is none and map.cluster_at(5) is none
+}
+
+test "resizing a span joins clusters, and parts them again" {
+  var map = map_of([(1, 3), (3, 5)])
+  map.resize(0, 1, 4)
+  expect map.cluster_of(1) == cluster(1, 5, 2, 2)
+  map.resize(0, 1, 3)
+  expect map.cluster_of(1) == cluster(3, 5, 1, 1)
+}
+
+test "points can be of any ordered type, and reach its limits" {
+  (least, most) = (Int.min_value(), Int.max_value())
+  expect map_of([(least, most), (most - 1, most)]).cluster_at(least) == cluster(least, most, 2, 2)
+  expect map_of<Text>([("a", "c"), ("b", "d")]).cluster_at("cat") == cluster<Text>("a", "d", 2, 2)
+  expect map_of([((1, 50), (2, 10))]).cluster_at((1, 999)) == cluster((1, 50), (2, 10), 1, 1)
+  noon = Moment.epoch() + 12h
+  expect map_of([(noon, noon + 1h)]).cluster_at(noon) == cluster(noon, noon + 1h, 1, 1)
+}
+
+type Room = red | blue
+
+test "keys need no order" {
+  var map = SpanMap<Room, Int>.new()
+  for room in Room.all { map.add(room, 1, 2) }
+  expect map.cluster_of(:blue) == cluster(1, 2, 2, 2)
 }
 
 test "a refused change changes nothing" {
@@ -28,7 +68,7 @@ test "a NaN is never stored, and no span is open at one" {
   var map = map_of([(-F64.infinity(), F64.infinity())])
   expect map.add(1, nan, 1.0) fails :invalid_span
   expect map.resize(0, 1.0, nan) fails :invalid_span
-  expect map.depth_at(nan) == 0 and map.depth_at(0.0) == 1
+  expect map.depth_at(nan) == 0 and map.cluster_at(nan) is none and map.depth_at(0.0) == 1
 
   // These two tuples do compare, by their first parts.
   expect map_of([((1, nan), (2, 0.0))]) fails :invalid_span
@@ -38,4 +78,5 @@ test "the two zeros of a float are one point" {
   zero = each(0.0, -0.0)
   map = map_of([(-1.0, zero), (-zero, 1.0)])
   expect map.depth_at(0.0) == 1 and map.depth_at(-0.0) == 1
+  expect map.cluster_at(zero) == cluster(0.0, 1.0, 1, 1)
 }

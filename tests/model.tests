@@ -1,6 +1,7 @@
 // Compares a SpanMap with a plain list of spans, and answers that are worked out from the spec's
 // own words.
-import clusters { Refusal, Span, SpanMap }
+import clusters { Cluster, Span, SpanMap }
+import random
 
 // There are few keys and points, so spans often tie, touch and nest.
 const key_count = 12
@@ -15,6 +16,31 @@ data Item { key: Int, start: Int, end: Int }
 
 fn open_at(items: [Item], point: Int) -> List<Item> {
   items.filter(item => item.start <= point < item.end)
+}
+
+fn overlap(a: Item, b: Item) -> Bool { max(a.start, b.start) < min(a.end, b.end) }
+
+// All the items that a chain of overlaps connects to `from`.
+fn connected(items: [Item], from: Item) -> List<Item> {
+  var reached: List<Item> = [from], done = 0
+  while done < reached.size {
+    for item in items {
+      if overlap(reached[done], item) { reached.push_unique(item) }
+    }
+
+    done += 1
+  }
+
+  reached
+}
+
+fn cluster_from(items: [Item], from: Item) -> Cluster<Int> {
+  members = connected(items, from)
+  start = members.map(item => item.start).min() else panic("it has `from`")
+  end = members.map(item => item.end).max() else panic("it has `from`")
+  var depth = 0
+  for point in start..end { depth = max(depth, open_at(members, point).size) }
+  Cluster { extent: Span { start, end }, depth, size: members.size }
 }
 
 fn take_step(edit map: SpanMap<Int, Int>, edit items: List<Item>, step: Step) {
@@ -49,13 +75,40 @@ fn span_of(items: [Item], key: Int) -> Span<Int>? {
 
 fn expect_same_answers(map: SpanMap<Int, Int>, items: [Item]) {
   expect map.size() == items.size
-  for key in 0..key_count { expect map.get(key) == span_of(items, key) }
-  for point in -1..=last_point { expect map.depth_at(point) == open_at(items, point).size }
+  for key in 0..key_count {
+    item = items.first_where(item => item.key == key)
+    expect map.get(key) == span_of(items, key)
+    expect map.cluster_of(key) == item.map(found => cluster_from(items, found))
+  }
+
+  for point in -1..=last_point {
+    open = open_at(items, point)
+    expect map.depth_at(point) == open.size
+    expect map.cluster_at(point) == open.first().map(found => cluster_from(items, found))
+  }
 }
 
 test "a map agrees with the model after any steps" (steps: List<Step>) {
   var map = SpanMap<Int, Int>.new(), items = List<Item>()
   for step in steps {
+    take_step(edit map, edit items, step)
+    expect_same_answers(map, items)
+  }
+}
+
+// Generated spans tend to be long, and to form one cluster. Most of these are short, so they form
+// chains that break and join.
+test "a map agrees with the model through a long run of short spans" {
+  var rng = random.new(each(1, 2, 3)), map = SpanMap<Int, Int>.new(), items = List<Item>()
+  for _ in 0..300 {
+    (key, start) = (rng.below(key_count), rng.below(last_point))
+    end = min(start + 1 + rng.below(if rng.below(10) == 0 { last_point } else { 3 }), last_point)
+    step: Step = match rng.below(5) {
+      0 => :remove(key)
+      1 => :resize(key, start, end)
+      else => :add(key, start, end)
+    }
+
     take_step(edit map, edit items, step)
     expect_same_answers(map, items)
   }
