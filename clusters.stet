@@ -108,6 +108,48 @@ pub fn SpanMap.cluster_at(self, point: P) -> Cluster<P>? {
   if first < last { @cluster_between(first, last) } else { none }
 }
 
+// The clusters that would be left of a key's cluster if its span were removed, in order. The list
+// is empty if the span is alone, and has several if the cluster would split. Returns none if the
+// key has no span. It takes O(log n) time for each piece, however many spans they hold.
+pub fn SpanMap.preview_removal(self, key: K) -> List<Cluster<P>>? {
+  entry = try @entries.get(key)
+
+  // The span is open from the gap `opened` to the gap `closing`, so those levels would fall by 1.
+  opened = @endpoints.count_before(entry.opening()) + 1
+  closing = @endpoints.count_before(entry.closing())
+  (first, last) = @run_around(closing)
+
+  // If one of the span's own endpoints is at the cluster's edge, that edge would move in.
+  var from = if opened == first + 1 { opened } else { first }, pieces = List<Cluster<P>>()
+  end = if closing == last - 1 { closing } else { last }
+  while from < end {
+    // The cluster would break at each gap where this span is the only one that's open.
+    dip = @endpoints.next_dip(max(from + 1, opened), 1) else panic("the cluster ends at level 0")
+    to = if dip <= closing { dip } else { end }
+    pieces.push(@piece_between(from, to, opened, closing))
+    from = to
+  }
+
+  pieces
+}
+
+// What a run would be as a cluster, without the span that's open from `opened` to `closing`.
+fn SpanMap.piece_between(self, first: Int, last: Int, opened: Int, closing: Int) -> Cluster<P> {
+  var depth = @endpoints.peak(max(first, opened), min(last, closing)) - 1
+  var endpoint_count = last - first
+  if first < opened {
+    depth = max(depth, @endpoints.peak(first, opened - 1))
+    endpoint_count -= 1
+  }
+
+  if last > closing {
+    depth = max(depth, @endpoints.peak(closing + 1, last))
+    endpoint_count -= 1
+  }
+
+  Cluster { extent: @extent_between(first, last), depth, size: endpoint_count / 2 }
+}
+
 // A cluster's endpoints are a run between two gaps of level 0. This returns the nearest such gaps
 // on each side of `gap`, which are both `gap` itself if no span is open there.
 fn SpanMap.run_around(self, gap: Int) -> (Int, Int) {

@@ -35,6 +35,22 @@ test "resizing a span joins clusters, and parts them again" {
   expect map.cluster_of(1) == cluster(3, 5, 1, 1)
 }
 
+test "a preview shows the pieces that removing a bridge then leaves" {
+  var map = map_of([(1, 9), (0, 3), (2, 4), (4, 6), (8, 12), (20, 21)])
+  pieces = try map.preview_removal(0)
+  expect pieces == [cluster(0, 4, 2, 2), cluster(4, 6, 1, 1), cluster(8, 12, 1, 1)]
+  expect map.cluster_of(0) == cluster(0, 12, 3, 5)
+  _ = map.remove(0)
+  for piece in pieces { expect map.cluster_at(piece.extent.start) == piece }
+}
+
+test "a preview has no pieces for a span that's alone, and one for a span with a twin" {
+  map = map_of([(1, 2), (5, 6), (5, 6)])
+  expect (try map.preview_removal(0)).is_empty()
+  expect (try map.preview_removal(each(1, 2))) == [cluster(5, 6, 1, 1)]
+  expect map.preview_removal(3) is none
+}
+
 test "points can be of any ordered type, and reach its limits" {
   (least, most) = (Int.min_value(), Int.max_value())
   expect map_of([(least, most), (most - 1, most)]).cluster_at(least) == cluster(least, most, 2, 2)

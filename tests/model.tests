@@ -43,6 +43,18 @@ fn cluster_from(items: [Item], from: Item) -> Cluster<Int> {
   Cluster { extent: Span { start, end }, depth, size: members.size }
 }
 
+// The clusters that some items are in, each once and in order.
+fn clusters_of(items: [Item], some_items: [Item]) -> List<Cluster<Int>> {
+  var found = List<Cluster<Int>>()
+  for item in some_items { found.push_unique(cluster_from(items, item)) }
+  found.sorted_by(cluster => cluster.extent.start)
+}
+
+fn pieces_without(items: [Item], removed: Item) -> List<Cluster<Int>> {
+  others = connected(items, removed).filter(item => item != removed)
+  clusters_of(items.filter(item => item != removed), others)
+}
+
 fn take_step(edit map: SpanMap<Int, Int>, edit items: List<Item>, step: Step) {
   match step {
     :add(key, start, end) => if items.any(item => item.key == key) {
@@ -79,6 +91,7 @@ fn expect_same_answers(map: SpanMap<Int, Int>, items: [Item]) {
     item = items.first_where(item => item.key == key)
     expect map.get(key) == span_of(items, key)
     expect map.cluster_of(key) == item.map(found => cluster_from(items, found))
+    expect map.preview_removal(key) == item.map(found => pieces_without(items, found))
   }
 
   for point in -1..=last_point {
@@ -110,6 +123,23 @@ test "a map agrees with the model through a long run of short spans" {
     }
 
     take_step(edit map, edit items, step)
+    expect_same_answers(map, items)
+  }
+}
+
+test "a map agrees with the model on every four spans over five points" {
+  var spans = List<(Point, Point)>()
+  for end in 0..5 {
+    for start in 0..end { spans.push((start, end)) }
+  }
+
+  for choice in 0..spans.size.pow(4) {
+    var map = SpanMap<Int, Int>.new(), items = List<Item>()
+    for key in 0..4 {
+      (start, end) = spans[choice / spans.size.pow(key) % spans.size]
+      take_step(edit map, edit items, :add(key, start, end))
+    }
+
     expect_same_answers(map, items)
   }
 }
