@@ -39,6 +39,7 @@ Refusal is Shown {
 // Spans over points of type P, each stored under a key of type K.
 pub type SpanMap<K: Key + Copy + Owned, P: Ordered + Copy + Owned> {
   entries: Map<K, Entry<P>>,
+  keys_by_serial: Map<Int, K>,
   endpoints: Tree<P>,
   next_serial: Size,
 }
@@ -55,7 +56,7 @@ fn Entry.closing(self) -> Endpoint<P> {
 }
 
 pub fn SpanMap.new() -> SpanMap<K, P> {
-  SpanMap { entries: Map(), endpoints: Tree.empty(), next_serial: 0 }
+  SpanMap { entries: Map(), keys_by_serial: Map(), endpoints: Tree.empty(), next_serial: 0 }
 }
 
 // The number of spans.
@@ -70,6 +71,7 @@ pub fn SpanMap.add(edit self, take key: K, take start: P, take end: P) fails Ref
   entry = Entry { span: Span { start, end }, serial: @next_serial }
   @next_serial += 1
   add_endpoints(edit @endpoints, entry)
+  @keys_by_serial[entry.serial] = key
   @entries[key] = entry
 }
 
@@ -85,6 +87,7 @@ pub fn SpanMap.resize(edit self, key: K, take start: P, take end: P) fails Refus
 // Removes a key's span and returns it, or returns none if it has none. It takes O(log n) time.
 pub fn SpanMap.remove(edit self, key: K) -> Span<P>? {
   entry = try @entries.swap_remove(key)
+  _ = @keys_by_serial.swap_remove(entry.serial)
   remove_endpoints(edit @endpoints, entry)
   entry.span
 }
@@ -106,6 +109,28 @@ pub fn SpanMap.cluster_at(self, point: P) -> Cluster<P>? {
   if not is_comparable(point) { return none }
   (first, last) = @run_around(@gap_at(point))
   if first < last { @cluster_between(first, last) } else { none }
+}
+
+// All the clusters, in order. It takes O(log n) time for each.
+pub fn SpanMap.clusters(self) -> List<Cluster<P>> { @clusters_between(0, @endpoints.size) }
+
+// The clusters that overlap a window, in order and not clipped to it. It takes O(log n) time for
+// each.
+pub fn SpanMap.clusters_in(self, window: Span<P>) -> List<Cluster<P>> {
+  if not is_span(window.start, window.end) { return [] }
+  (first, _) = @run_around(@gap_at(window.start))
+  @clusters_between(first, @gap_before_starts(window.end))
+}
+
+// The keys of the spans that start in a window, in order of their starts, and then of when they
+// were added. For a cluster's extent, those are its members. It takes O(log n) time, and O(1) more
+// for each key.
+pub fn SpanMap.keys_starting_in(self, window: Span<P>) -> List<K> {
+  if not is_span(window.start, window.end) { return [] }
+  var serials = List<Int>()
+  (first, last) = (@gap_before_starts(window.start), @gap_before_starts(window.end))
+  @endpoints.collect_starts(first, last, edit serials)
+  serials.map(serial => @keys_by_serial.get(serial) else panic("each endpoint has a key"))
 }
 
 // The clusters that would be left of a key's cluster if its span were removed, in order. The list
@@ -158,6 +183,18 @@ fn SpanMap.run_around(self, gap: Int) -> (Int, Int) {
   (first, last)
 }
 
+// The clusters that begin at or after `first`, which is a gap of level 0, and before `last`.
+fn SpanMap.clusters_between(self, first: Int, last: Int) -> List<Cluster<P>> {
+  var from = first, clusters = List<Cluster<P>>()
+  while from < last {
+    to = @endpoints.next_dip(from + 1, 0) else panic("no span is open after the last endpoint")
+    clusters.push(@cluster_between(from, to))
+    from = to
+  }
+
+  clusters
+}
+
 fn SpanMap.cluster_between(self, first: Int, last: Int) -> Cluster<P> {
   Cluster {
     extent: @extent_between(first, last),
@@ -173,6 +210,11 @@ fn SpanMap.extent_between(self, first: Int, last: Int) -> Span<P> {
 // The gap that follows all the endpoints at or before a point. Its level is the depth there.
 fn SpanMap.gap_at(self, point: P) -> Int {
   @endpoints.count_before(Endpoint { point, is_start: true, serial: @next_serial })
+}
+
+// The gap between the ends at a point and the starts there.
+fn SpanMap.gap_before_starts(self, point: P) -> Int {
+  @endpoints.count_before(Endpoint { point, is_start: true, serial: 0 })
 }
 
 fn add_endpoints<P: Ordered + Copy + Owned>(edit endpoints: Tree<P>, entry: Entry<P>) {

@@ -60,6 +60,16 @@ pub fn Tree.get(self, index: Int) -> read Endpoint<P> {
   node.right.get(index - node.right_gap())
 }
 
+// Appends the serial numbers of the starts that lie between two gaps, in order.
+pub fn Tree.collect_starts(self, first: Int, last: Int, edit serials: List<Int>) {
+  if last <= 0 or first >= @size { return }
+  node = @root else return
+  middle = node.right_gap()
+  node.left.collect_starts(first, last, edit serials)
+  if first < middle <= last and node.endpoint.is_start { serials.push(node.endpoint.serial) }
+  node.right.collect_starts(first - middle, last - middle, edit serials)
+}
+
 // Counts the endpoints that come before `bound`, which needn't be in the tree.
 pub fn Tree.count_before(self, bound: Endpoint<P>) -> Int {
   node = @root else return 0

@@ -51,6 +51,19 @@ test "a preview has no pieces for a span that's alone, and one for a span with a
   expect map.preview_removal(3) is none
 }
 
+test "a window shows whole clusters, and not those that only touch it" {
+  map = map_of([(0, 2), (2, 5), (4, 6), (7, 9), (9, 10)])
+  expect map.clusters_in(Span { start: 5, end: 9 }) == [cluster(2, 6, 2, 2), cluster(7, 9, 1, 1)]
+  expect map.clusters_in(Span { start: 6, end: 7 }).is_empty()
+  expect map.clusters().size == 4
+}
+
+test "members that start together are listed as they were added, even after a resize" {
+  var map = map_of([(5, 6), (5, 9), (4, 6), (9, 10)])
+  map.resize(0, 5, 8)
+  expect map.keys_starting_in((try map.cluster_of(0)).extent) == [2, 0, 1]
+}
+
 test "points can be of any ordered type, and reach its limits" {
   (least, most) = (Int.min_value(), Int.max_value())
   expect map_of([(least, most), (most - 1, most)]).cluster_at(least) == cluster(least, most, 2, 2)
@@ -85,6 +98,8 @@ test "a NaN is never stored, and no span is open at one" {
   expect map.add(1, nan, 1.0) fails :invalid_span
   expect map.resize(0, 1.0, nan) fails :invalid_span
   expect map.depth_at(nan) == 0 and map.cluster_at(nan) is none and map.depth_at(0.0) == 1
+  window = each(Span { start: nan, end: 1.0 }, Span { start: -F64.infinity(), end: nan })
+  expect map.clusters_in(window).is_empty() and map.keys_starting_in(window).is_empty()
 
   // These two tuples do compare, by their first parts.
   expect map_of([((1, nan), (2, 0.0))]) fails :invalid_span

@@ -20,7 +20,7 @@ fn open_at(items: [Item], point: Int) -> List<Item> {
 
 fn overlap(a: Item, b: Item) -> Bool { max(a.start, b.start) < min(a.end, b.end) }
 
-// All the items that a chain of overlaps connects to `from`.
+// All the items that a chain of overlaps connects to `from`, in the order that they were added.
 fn connected(items: [Item], from: Item) -> List<Item> {
   var reached: List<Item> = [from], done = 0
   while done < reached.size {
@@ -31,7 +31,7 @@ fn connected(items: [Item], from: Item) -> List<Item> {
     done += 1
   }
 
-  reached
+  items.filter(item => reached.has(item))
 }
 
 fn cluster_from(items: [Item], from: Item) -> Cluster<Int> {
@@ -53,6 +53,10 @@ fn clusters_of(items: [Item], some_items: [Item]) -> List<Cluster<Int>> {
 fn pieces_without(items: [Item], removed: Item) -> List<Cluster<Int>> {
   others = connected(items, removed).filter(item => item != removed)
   clusters_of(items.filter(item => item != removed), others)
+}
+
+fn keys_by_start(items: [Item]) -> List<Int> {
+  items.sorted_by(item => item.start).map(item => item.key)
 }
 
 fn take_step(edit map: SpanMap<Int, Int>, edit items: List<Item>, step: Step) {
@@ -98,6 +102,23 @@ fn expect_same_answers(map: SpanMap<Int, Int>, items: [Item]) {
     open = open_at(items, point)
     expect map.depth_at(point) == open.size
     expect map.cluster_at(point) == open.first().map(found => cluster_from(items, found))
+  }
+
+  all = clusters_of(items, items)
+  expect map.clusters() == all
+  for item in items {
+    members = keys_by_start(connected(items, item))
+    expect map.keys_starting_in(cluster_from(items, item).extent) == members
+  }
+
+  for start in -1..=last_point {
+    for end in [start - 1, start, start + 1, start + 3, last_point] {
+      window = Span { start, end }
+      in_view = all.filter(each => max(each.extent.start, start) < min(each.extent.end, end))
+      starting = items.filter(item => start <= item.start < end)
+      expect map.clusters_in(window) == in_view
+      expect map.keys_starting_in(window) == keys_by_start(starting)
+    }
   }
 }
 
