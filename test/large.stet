@@ -1,0 +1,95 @@
+// Checks a map of a million spans against a sweep over a sorted list, and prints what each kind of
+// call took. If a call walked through a cluster, the second half would run for hours.
+import clusters { Cluster, Span, SpanMap }
+import random
+
+const count = 1_000_000
+
+fn check(is_true: Bool, what: Str) {
+  if not is_true { panic("wrong answer: {what}") }
+}
+
+// Calls `work` with each number below `calls`, and prints the time for one call.
+fn timed<E>(name: Str, calls: Size, work: fn(Int) fails E) {
+  start = Clock.monotonic()
+  for n in 0..calls { work(n) }
+  micros = F64((Clock.monotonic() - start).micros()) / F64(calls)
+  Console.print("{name.pad_end(36)} {micros.to_fixed(2)} us")
+}
+
+// Goes through the spans by their starts, with a list of the ends of those that are still open.
+fn swept(spans: [Span<Int>]) -> List<Cluster<Int>> {
+  var found = List<Cluster<Int>>(), ends = List<Int>()
+  for span in spans.sorted_by(span => span.start) {
+    ends.retain(end => end > span.start)
+    if ends.is_empty() { found.push(Cluster { extent: span, depth: 0, size: 0 }) }
+    ends.push(span.end)
+    edit cluster = found[found.size - 1]
+    cluster.extent.end = max(cluster.extent.end, span.end)
+    cluster.depth = max(cluster.depth, ends.size)
+    cluster.size += 1
+  }
+
+  found
+}
+
+fn random_spans(seed: u64) -> List<Span<Int>> {
+  var rng = random.new(seed)
+  List.filled_by(count, _ => {
+    start = rng.below(count * 100)
+    Span { start, end: start + 1 + rng.below(600) }
+  })
+}
+
+fn scattered() {
+  (first, second) = (random_spans(1), random_spans(2))
+  var map = SpanMap<Int, Int>.new()
+  timed("add, at random", count, key => map.add(key, first[key].start, first[key].end))
+  check(map.clusters() == swept(first), "the clusters after adding")
+  timed("resize, at random", count, key => map.resize(key, second[key].start, second[key].end))
+  expected = swept(second)
+  check(map.clusters() == expected, "the clusters after resizing")
+  timed("cluster_of, at random", count, key => {
+    check(map.cluster_of(key) is some(found) and found.extent.end >= second[key].end, "a cluster")
+  })
+
+  map.add(count, -1, count * 200)
+  timed("preview_removal, into {expected.size} pieces", 1, _ => {
+    check(map.preview_removal(count) == expected, "the preview of a span that covers all")
+  })
+
+  timed("remove, at random", count + 1, key => check(map.remove(key) is not none, "a removal"))
+  check(map.size() == 0 and map.clusters().is_empty(), "the emptied map")
+}
+
+// Sorted input is the worst case for a tree that doesn't balance itself.
+fn one_chain() {
+  var map = SpanMap<Int, Int>.new()
+  timed("add, in order", count, key => map.add(key, key * 2, key * 2 + 3))
+  whole = Cluster { extent: Span { start: 0, end: count * 2 + 1 }, depth: 2, size: count }
+  timed(
+    "cluster_at, in one chain",
+    count,
+    point => check(map.cluster_at(point) == whole, "a chain"),
+  )
+  timed("preview_removal, in one chain", count - 2, before => {
+    sizes = (map.preview_removal(before + 1) else panic("it was added")).map(piece => piece.size)
+    check(sizes == [before + 1, count - before - 2], "a chain's two pieces")
+  })
+
+  check(map.keys_starting_in(whole.extent) == List.filled_by(count, key => key), "a chain's keys")
+}
+
+fn one_pile() {
+  var map = SpanMap<Int, Int>.new()
+  timed("add, all the same", count, key => map.add(key, 0, 1))
+  timed("cluster_of and remove, in one pile", count, key => {
+    check(map.cluster_of(key)?.depth == count - key and map.remove(key) is not none, "a pile")
+  })
+}
+
+fn main() {
+  scattered()
+  one_chain()
+  one_pile()
+}
