@@ -6,6 +6,8 @@
 // counts its own gaps and levels from 0, so a change only touches the totals on its path to the
 // root.
 
+part proofs/tree
+
 // One end of a span. Endpoints are ordered by their fields, so at any one point the ends come
 // before the starts, which is what keeps spans that merely touch apart. The serial number
 // identifies the span, and breaks ties.
@@ -27,6 +29,22 @@ pub type Tree<P: Ordered + Owned> {
   lowest_level: Int,
   highest_level: Int,
 }
+  // It's balanced, and its totals are never stale.
+  claim match @root {
+    none => @height == 0
+      and @size == 0
+      and @last_level == 0
+      and @lowest_level == 0
+      and @highest_level == 0
+    some(node) => node.height_difference() <= 1
+      and @height == max(node.left.height, node.right.height) + 1
+      and @size == node.left.size + 1 + node.right.size
+      and @last_level == node.right_level() + node.right.last_level
+      and @lowest_level == min(node.left.lowest_level, node.right_level() + node.right.lowest_level)
+      and @highest_level
+        == max(node.left.highest_level, node.right_level() + node.right.highest_level)
+  }
+  claim @height >= 0 and @size >= 0
 
 type Node<P: Ordered + Owned> { left: Tree<P>, endpoint: Endpoint<P>, right: Tree<P> }
 
@@ -37,11 +55,16 @@ fn Node.right_gap(self) -> Int { @left.size + 1 }
 fn Node.right_level(self) -> Int { @left.last_level + @endpoint.level_change() }
 
 pub fn Tree.empty() -> Tree<P> {
+  claim result.items().is_empty()
+
   Tree { root: none, height: 0, size: 0, last_level: 0, lowest_level: 0, highest_level: 0 }
 }
 
 // Makes a tree from a node whose two sides differ in height by at most 1.
 fn Tree.of(take node: Box<Node<P>>) -> Tree<P> {
+  proved require node.height_difference() <= 1
+  claim result.items() == (old node).items()
+
   Tree {
     height: max(node.left.height, node.right.height) + 1,
     size: node.right_gap() + node.right.size,
@@ -54,6 +77,9 @@ fn Tree.of(take node: Box<Node<P>>) -> Tree<P> {
 
 // Returns the endpoint that has `index` others before it.
 pub fn Tree.get(self, index: Int) -> read Endpoint<P> {
+  require 0 <= index < @size
+  claim result == @items()[index]
+
   node = @root else panic("the index is less than the tree's size")
   if index < node.left.size { return node.left.get(index) }
   if index == node.left.size { return node.endpoint }
@@ -62,6 +88,13 @@ pub fn Tree.get(self, index: Int) -> read Endpoint<P> {
 
 // Appends the serial numbers of the starts that lie between two gaps, in order.
 pub fn Tree.collect_starts(self, first: Int, last: Int, edit serials: List<Int>) {
+  claim every serial: Int {
+    serials.has(serial)
+      == ((old serials).has(serial) or any index in max(first, 0)..min(last, @size) {
+        @items()[index].is_start and @items()[index].serial == serial
+      })
+  }
+
   if last <= 0 or first >= @size { return }
   node = @root else return
   middle = node.right_gap()
@@ -72,6 +105,9 @@ pub fn Tree.collect_starts(self, first: Int, last: Int, edit serials: List<Int>)
 
 // Counts the endpoints that come before `bound`, which needn't be in the tree.
 pub fn Tree.count_before(self, bound: Endpoint<P>) -> Int {
+  claim 0 <= result <= @size
+  claim if is_ordered(@items()) { is_gap_for(@items(), bound, result) }
+
   node = @root else return 0
   if node.endpoint < bound {
     node.right_gap() + node.right.count_before(bound)
@@ -81,6 +117,11 @@ pub fn Tree.count_before(self, bound: Endpoint<P>) -> Int {
 }
 
 pub fn Tree.level(self, gap: Int) -> Int {
+  require 0 <= gap <= @size
+  claim result == level_at(@items(), gap)
+
+  proof totals_are_right(self)
+  proof levels_split(self)
   node = @root else return 0
   if gap < node.right_gap() { return node.left.level(gap) }
   node.right_level() + node.right.level(gap - node.right_gap())
@@ -88,6 +129,11 @@ pub fn Tree.level(self, gap: Int) -> Int {
 
 // Returns the highest level among the gaps from `first` to `last`, including both.
 pub fn Tree.peak(self, first: Int, last: Int) -> Int {
+  require 0 <= first <= last <= @size
+  claim is_peak(@items(), first, last, result)
+
+  proof totals_are_right(self)
+  proof levels_split(self)
   node = @root else return 0
   if first == 0 and last == @size { return @highest_level }
   middle = node.right_gap()
@@ -98,6 +144,12 @@ pub fn Tree.peak(self, first: Int, last: Int) -> Int {
 
 // Finds the first gap at or after `gap` whose level is at most `limit`.
 pub fn Tree.next_dip(self, gap: Int, limit: Int) -> Int? {
+  require gap >= 0
+  claim if result is some(found) { gap <= found <= @size and level_at(@items(), found) <= limit }
+  claim every other in gap..(result else @size + 1) { level_at(@items(), other) > limit }
+
+  proof totals_are_right(self)
+  proof levels_split(self)
   if gap > @size or @lowest_level > limit { return none }
   node = @root else return 0
   if node.left.next_dip(gap, limit) is some(found) { return found }
@@ -107,6 +159,14 @@ pub fn Tree.next_dip(self, gap: Int, limit: Int) -> Int? {
 
 // Finds the last gap at or before `gap` whose level is at most `limit`.
 pub fn Tree.previous_dip(self, gap: Int, limit: Int) -> Int? {
+  claim if result is some(found) {
+    0 <= found <= min(gap, @size) and level_at(@items(), found) <= limit
+  }
+
+  claim every other in (result else -1) + 1..=min(gap, @size) { level_at(@items(), other) > limit }
+
+  proof totals_are_right(self)
+  proof levels_split(self)
   if gap < 0 or @lowest_level > limit { return none }
   node = @root else return 0
   middle = node.right_gap()
@@ -118,17 +178,30 @@ pub fn Tree.previous_dip(self, gap: Int, limit: Int) -> Int? {
 }
 
 pub fn Tree.insert(edit self, take endpoint: Endpoint<P>) {
+  spec before = (old self).items()
+  spec gap = (old self).count_before(old endpoint)
+  claim @items() == before[..gap] + [old endpoint] + before[gap..]
+  claim old @height <= @height <= old @height + 1
+  claim terminates
+
   var node = @take_root() else {
     self = Tree.of(Box.of(Node { left: Tree.empty(), endpoint, right: Tree.empty() }))
     return
   }
 
+  // allow(deep-input): the tree is balanced, so it's less than 50 levels deep.
   if node.endpoint < endpoint { node.right.insert(endpoint) } else { node.left.insert(endpoint) }
   self = rebalanced(node)
 }
 
 // Removes and returns the endpoint that has `index` others before it.
 pub fn Tree.remove(edit self, index: Int) -> Endpoint<P> {
+  spec before = (old self).items()
+  require 0 <= index < @size
+  claim result == before[index] and @items() == before[..index] + before[index + 1..]
+  claim old @height - 1 <= @height <= old @height
+  claim terminates
+
   var node = @take_root() else panic("the index is less than the tree's size")
   if index == node.left.size and node.right.size == 0 {
     self = node.left.take_all()
@@ -136,6 +209,7 @@ pub fn Tree.remove(edit self, index: Int) -> Endpoint<P> {
   }
 
   removed = if index < node.left.size {
+    // allow(deep-input): the tree is balanced, so it's less than 50 levels deep.
     node.left.remove(index)
   } else if index > node.left.size {
     node.right.remove(index - node.right_gap())
@@ -154,6 +228,12 @@ fn Tree.take_root(edit self) -> Box<Node<P>>? { @take_all().root }
 
 // Makes a tree from a node whose two sides differ in height by at most 2.
 fn rebalanced<P: Ordered + Owned>(take node: Box<Node<P>>) -> Tree<P> {
+  spec taller = max((old node).left.height, (old node).right.height)
+  proved require node.height_difference() <= 2
+  claim result.items() == (old node).items()
+  claim taller <= result.height <= taller + 1
+  claim if (old node).height_difference() <= 1 { result.height == taller + 1 }
+
   if node.left.height > node.right.height + 1 {
     var child = node.left.take_root() else panic("the taller side isn't empty")
     if child.right.height > child.left.height {
@@ -178,7 +258,7 @@ fn rebalanced<P: Ordered + Owned>(take node: Box<Node<P>>) -> Tree<P> {
 }
 
 // Lifts `child`, which was taken from the right of `parent`, above it.
-fn rotate_left<P: Ordered + Owned>(
+inline fn rotate_left<P: Ordered + Owned>(
   take parent: Box<Node<P>>,
   take child: Box<Node<P>>,
 ) -> Box<Node<P>> {
@@ -188,11 +268,60 @@ fn rotate_left<P: Ordered + Owned>(
 }
 
 // Lifts `child`, which was taken from the left of `parent`, above it.
-fn rotate_right<P: Ordered + Owned>(
+inline fn rotate_right<P: Ordered + Owned>(
   take parent: Box<Node<P>>,
   take child: Box<Node<P>>,
 ) -> Box<Node<P>> {
   parent.left = child.right.take_all()
   child.right = Tree.of(parent)
   child
+}
+
+// The claims above are written in terms of these definitions, which are never compiled.
+
+// The tree's endpoints, from left to right.
+pub spec fn Tree.items(self) -> [Endpoint<P>] {
+  claim result.size == @size
+
+  node = @root else return []
+  node.left.items() + [node.endpoint] + node.right.items()
+}
+
+spec fn Node.items(self) -> [Endpoint<P>] { @left.items() + [@endpoint] + @right.items() }
+
+spec fn Node.height_difference(self) -> Int { (@left.height - @right.height).abs() }
+
+pub spec fn is_ordered<P: Ordered + Owned>(items: [Endpoint<P>]) -> Bool {
+  every j in 0..items.size {
+    every i in 0..j { items[i] < items[j] }
+  }
+}
+
+// Whether this is the gap where `bound` belongs.
+pub spec fn is_gap_for<P: Ordered + Owned>(
+  items: [Endpoint<P>],
+  bound: Endpoint<P>,
+  gap: Int,
+) -> Bool {
+  0 <= gap <= items.size and every i in 0..items.size { (items[i] < bound) == (i < gap) }
+}
+
+pub spec fn level_at<P: Ordered + Owned>(items: [Endpoint<P>], gap: Int) -> Int {
+  opaque
+
+  require 0 <= gap <= items.size
+
+  items[..gap].sum(item => if item.is_start { 1 } else { -1 })
+}
+
+pub spec fn is_peak<P: Ordered + Owned>(
+  items: [Endpoint<P>],
+  first: Int,
+  last: Int,
+  peak: Int,
+) -> Bool {
+  require 0 <= first, last <= items.size
+
+  (every gap in first..=last { level_at(items, gap) <= peak })
+    and any gap in first..=last { level_at(items, gap) == peak }
 }

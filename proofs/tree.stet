@@ -1,0 +1,85 @@
+part of tree
+
+// The levels of a list that's joined from two others, around one more endpoint.
+pub proof fn levels_of_join<P: Ordered + Owned>(
+  left: [Endpoint<P>],
+  middle: Endpoint<P>,
+  right: [Endpoint<P>],
+  gap: Int,
+) {
+  require 0 <= gap <= left.size + 1 + right.size
+  claim level_at(left + [middle] + right, gap)
+    == if gap <= left.size {
+      level_at(left, gap)
+    } else {
+      level_at(left, left.size) + middle.level_change() + level_at(right, gap - left.size - 1)
+    }
+
+  unfold level_at(left + [middle] + right, gap)
+  if gap <= left.size {
+    prove (left + [middle] + right)[..gap] == left[..gap]
+  } else {
+    prove (left + [middle] + right)[..gap] == left + [middle] + right[..gap - left.size - 1]
+  }
+}
+
+proof fn last_level_is_right<P: Ordered + Owned>(tree: Tree<P>) {
+  claim tree.last_level == level_at(tree.items(), tree.size)
+
+  if tree.root is some(node) {
+    last_level_is_right(node.left)
+    last_level_is_right(node.right)
+    levels_of_join(node.left.items(), node.endpoint, node.right.items(), tree.size)
+  }
+}
+
+// A tree's levels are its left side's, and then its right side's, raised by what came before.
+proof fn levels_split<P: Ordered + Owned>(tree: Tree<P>) {
+  claim if tree.root is some(node) {
+    every gap in 0..=node.left.size {
+      level_at(tree.items(), gap) == level_at(node.left.items(), gap)
+    }
+  }
+
+  claim if tree.root is some(node) {
+    every gap in node.left.size + 1..=tree.size {
+      level_at(tree.items(), gap)
+        == node.right_level() + level_at(node.right.items(), gap - node.left.size - 1)
+    }
+  }
+
+  claim if tree.root is some(node) {
+    every gap in 0..=node.right.size {
+      level_at(tree.items(), gap + node.left.size + 1)
+        == node.right_level() + level_at(node.right.items(), gap)
+    }
+  }
+
+  if tree.root is some(node) {
+    last_level_is_right(node.left)
+    spec left = node.left.items()
+    spec right = node.right.items()
+    prove every gap in 0..=node.left.size {
+      level_at(tree.items(), gap) == level_at(left, gap)
+    } by {
+      levels_of_join(left, node.endpoint, right, gap)
+    }
+
+    prove every gap in node.left.size + 1..=tree.size {
+      level_at(tree.items(), gap) == node.right_level() + level_at(right, gap - node.left.size - 1)
+    } by {
+      levels_of_join(left, node.endpoint, right, gap)
+    }
+  }
+}
+
+proof fn totals_are_right<P: Ordered + Owned>(tree: Tree<P>) {
+  claim every gap in 0..=tree.size { tree.lowest_level <= level_at(tree.items(), gap) }
+  claim is_peak(tree.items(), 0, tree.size, tree.highest_level)
+
+  if tree.root is some(node) {
+    totals_are_right(node.left)
+    totals_are_right(node.right)
+    levels_split(tree)
+  }
+}
