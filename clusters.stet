@@ -10,7 +10,9 @@
 
 pub module
 
-import ./tree { Endpoint, Tree }
+part rules, proofs/endpoints
+
+import ./tree { Endpoint, Tree, is_gap_for, is_ordered, is_peak, level_at }
 
 // The points from `start` up to `end`, including `start` but not `end`. So a span that ends where
 // another starts doesn't overlap it.
@@ -43,6 +45,10 @@ pub type SpanMap<K: Key + Copy + Owned, P: Ordered + Copy + Owned> {
   endpoints: Tree<P>,
   next_serial: Size,
 }
+  claim is_index_of(@endpoints.items(), @entries.values())
+  claim every key, entry in @entries {
+    entry.serial < @next_serial and @keys_by_serial.get(entry.serial) == key
+  }
 
 // Spans are numbered as they're added. The tree knows them by that, so keys needn't have an order.
 type Entry<P: Ordered + Copy + Owned> { span: Span<P>, serial: Size }
@@ -56,6 +62,8 @@ fn Entry.closing(self) -> Endpoint<P> {
 }
 
 pub fn SpanMap.new() -> SpanMap<K, P> {
+  claim result.size() == 0 and every key: K { result.get(key) is none }
+
   SpanMap { entries: Map(), keys_by_serial: Map(), endpoints: Tree.empty(), next_serial: 0 }
 }
 
@@ -66,6 +74,11 @@ pub fn SpanMap.get(self, key: K) -> Span<P>? { (try @entries.get(key)).span }
 
 // Adds a span under a key that isn't in use. It takes O(log n) time.
 pub fn SpanMap.add(edit self, take key: K, take start: P, take end: P) fails Refusal {
+  claim fails == ((old self).get(old key) is not none or not old start < old end)
+  claim if fails { identical(self, old self) }
+  claim if succeeds { @get(old key) == Span { start: old start, end: old end } }
+  claim every other: K { other == old key or @get(other) == (old self).get(other) }
+
   if @entries.has(key) { fail :duplicate_key }
   if not is_span(start, end) { fail :invalid_span }
   entry = Entry { span: Span { start, end }, serial: @next_serial }
@@ -77,6 +90,13 @@ pub fn SpanMap.add(edit self, take key: K, take start: P, take end: P) fails Ref
 
 // Gives a key's span a new start and end, which may be anywhere. It takes O(log n) time.
 pub fn SpanMap.resize(edit self, key: K, take start: P, take end: P) fails Refusal {
+  claim fails == ((old self).get(key) is none or not old start < old end)
+  claim if fails { identical(self, old self) }
+  claim if succeeds { @get(key) == Span { start: old start, end: old end } }
+  claim every other: K { other == key or @get(other) == (old self).get(other) }
+
+  proof serials_are_unique(self, key)
+  proof has_no_repeats(@endpoints.items())
   edit entry = @entries.get(key) else fail :unknown_key
   if not is_span(start, end) { fail :invalid_span }
   remove_endpoints(edit @endpoints, entry)
@@ -86,6 +106,9 @@ pub fn SpanMap.resize(edit self, key: K, take start: P, take end: P) fails Refus
 
 // Removes a key's span and returns it, or returns none if it has none. It takes O(log n) time.
 pub fn SpanMap.remove(edit self, key: K) -> Span<P>? {
+  claim result == (old self).get(key) and @get(key) is none
+  claim every other: K { other == key or @get(other) == (old self).get(other) }
+
   entry = try @entries.swap_remove(key)
   _ = @keys_by_serial.swap_remove(entry.serial)
   remove_endpoints(edit @endpoints, entry)
@@ -94,6 +117,9 @@ pub fn SpanMap.remove(edit self, key: K) -> Span<P>? {
 
 // The number of spans that are open at a point. It takes O(log n) time.
 pub fn SpanMap.depth_at(self, point: P) -> Int {
+  claim result == open_at(@entries.values(), point)
+
+  proof level_is_depth(@endpoints.items(), @entries.values(), point, @gap_at(point))
   if is_comparable(point) { @endpoints.level(@gap_at(point)) } else { 0 }
 }
 
@@ -209,7 +235,7 @@ fn SpanMap.extent_between(self, first: Int, last: Int) -> Span<P> {
 
 // The gap that follows all the endpoints at or before a point. Its level is the depth there.
 fn SpanMap.gap_at(self, point: P) -> Int {
-  @endpoints.count_before(Endpoint { point, is_start: true, serial: @next_serial })
+  @endpoints.count_before(Endpoint { point, is_start: true, serial: Int.max_value() })
 }
 
 // The gap between the ends at a point and the starts there.
@@ -218,11 +244,27 @@ fn SpanMap.gap_before_starts(self, point: P) -> Int {
 }
 
 fn add_endpoints<P: Ordered + Copy + Owned>(edit endpoints: Tree<P>, entry: Entry<P>) {
+  spec before = (old endpoints).items()
+  proved require is_ordered(before),
+    not before.has(entry.opening()),
+    not before.has(entry.closing())
+  claim is_ordered(endpoints.items())
+  claim every other: Endpoint<P> {
+    endpoints.items().count_of(other) == before.count_of(other) + Int(entry.has(other))
+  }
+
   endpoints.insert(entry.opening())
   endpoints.insert(entry.closing())
 }
 
 fn remove_endpoints<P: Ordered + Copy + Owned>(edit endpoints: Tree<P>, entry: Entry<P>) {
+  spec before = (old endpoints).items()
+  proved require is_ordered(before), before.has(entry.opening()), before.has(entry.closing())
+  claim is_ordered(endpoints.items())
+  claim every other: Endpoint<P> {
+    endpoints.items().count_of(other) == before.count_of(other) - Int(entry.has(other))
+  }
+
   _ = endpoints.remove(endpoints.count_before(entry.opening()))
   _ = endpoints.remove(endpoints.count_before(entry.closing()))
 }
