@@ -10,7 +10,7 @@
 
 pub module
 
-part rules, proofs/endpoints
+part rules, proofs/endpoints, proofs/runs
 
 import ./tree { Endpoint, Tree, is_gap_for, is_ordered, is_peak, level_at }
 
@@ -125,27 +125,66 @@ pub fn SpanMap.depth_at(self, point: P) -> Int {
 
 // The cluster that a key's span is in, or none if the key has no span. It takes O(log n) time.
 pub fn SpanMap.cluster_of(self, key: K) -> Cluster<P>? {
+  claim (result is none) == (@get(key) is none)
+  claim if result is some(cluster) and @get(key) is some(span) {
+    is_cluster(@entries.values(), cluster) and is_within(span, cluster.extent)
+  }
+
   entry = try @entries.get(key)
+  proof span_is_open(
+    @endpoints.items(),
+    @entries.values(),
+    entry,
+    @endpoints.count_before(entry.closing()),
+  )
   (first, last) = @run_around(@endpoints.count_before(entry.closing()))
+  proof run_holds_span(@endpoints.items(), @entries.values(), first, last, entry)
   @cluster_between(first, last)
 }
 
 // The cluster that covers a point, or none if no span is open there. It takes O(log n) time.
 pub fn SpanMap.cluster_at(self, point: P) -> Cluster<P>? {
+  claim (result is none) == (open_at(@entries.values(), point) == 0)
+  claim if result is some(cluster) {
+    is_cluster(@entries.values(), cluster) and covers(cluster.extent, point)
+  }
+
   if not is_comparable(point) { return none }
+  proof level_is_depth(@endpoints.items(), @entries.values(), point, @gap_at(point))
   (first, last) = @run_around(@gap_at(point))
   if first < last { @cluster_between(first, last) } else { none }
 }
 
 // All the clusters, in order. It takes O(log n) time for each.
-pub fn SpanMap.clusters(self) -> List<Cluster<P>> { @clusters_between(0, @endpoints.size) }
+pub fn SpanMap.clusters(self) -> List<Cluster<P>> {
+  claim are_clusters_in_order(@entries.values(), result)
+  claim every entry in @entries.values() { is_in_one(entry.span, result) }
+
+  proof levels_are_depths(@endpoints.items(), @entries.values())
+  proof has_both_ends(@endpoints.items(), @entries.values())
+  @clusters_between(0, @endpoints.size)
+}
 
 // The clusters that overlap a window, in order and not clipped to it. It takes O(log n) time for
 // each.
 pub fn SpanMap.clusters_in(self, window: Span<P>) -> List<Cluster<P>> {
+  claim are_clusters_in_order(@entries.values(), result)
+  claim every cluster in result {
+    window.start < cluster.extent.end and cluster.extent.start < window.end
+  }
+
+  claim if window.start < window.end {
+    every entry in @entries.values() {
+      if overlap(entry.span, window) { is_in_one(entry.span, result) }
+    }
+  }
+
   if not is_span(window.start, window.end) { return [] }
-  (first, _) = @run_around(@gap_at(window.start))
-  @clusters_between(first, @gap_before_starts(window.end))
+  proof has_both_ends(@endpoints.items(), @entries.values())
+  (gap, last) = (@gap_at(window.start), @gap_before_starts(window.end))
+  (first, _) = @run_around(gap)
+  proof window_holds_starts(@endpoints.items(), @entries.values(), window, first, gap, last)
+  @clusters_between(first, last)
 }
 
 // The keys of the spans that start in a window, in order of their starts, and then of when they
@@ -204,6 +243,15 @@ fn SpanMap.piece_between(self, first: Int, last: Int, opened: Int, closing: Int)
 // A cluster's endpoints are a run between two gaps of level 0. This returns the nearest such gaps
 // on each side of `gap`, which are both `gap` itself if no span is open there.
 fn SpanMap.run_around(self, gap: Int) -> (Int, Int) {
+  spec items = @endpoints.items()
+  proved require 0 <= gap <= items.size
+  claim if level_at(items, gap) == 0 {
+    result == (gap, gap)
+  } else {
+    result.0 < gap < result.1 and is_run(items, result.0, result.1)
+  }
+
+  proof levels_are_depths(@endpoints.items(), @entries.values())
   first = @endpoints.previous_dip(gap, 0) else panic("no span is open before the first endpoint")
   last = @endpoints.next_dip(gap, 0) else panic("no span is open after the last endpoint")
   (first, last)
@@ -211,10 +259,43 @@ fn SpanMap.run_around(self, gap: Int) -> (Int, Int) {
 
 // The clusters that begin at or after `first`, which is a gap of level 0, and before `last`.
 fn SpanMap.clusters_between(self, first: Int, last: Int) -> List<Cluster<P>> {
+  spec items = @endpoints.items()
+  spec entries = @entries.values()
+  proved require 0 <= first <= items.size, 0 <= last <= items.size, level_at(items, first) == 0
+  claim are_clusters_in_order(entries, result)
+  claim every cluster in result { ends_after(items, cluster, first) }
+  claim every cluster in result {
+    first < last and items[first].point <= cluster.extent.start <= items[last - 1].point
+  }
+
+  claim if first < last {
+    every entry in entries {
+      if is_in_run(items, entry.opening(), first, last) { is_in_one(entry.span, result) }
+    }
+  }
+
   var from = first, clusters = List<Cluster<P>>()
   while from < last {
+    invariant first <= from <= items.size and level_at(items, from) == 0
+    invariant are_clusters_in_order(entries, clusters)
+    invariant every cluster in clusters { ends_after(items, cluster, first) }
+    invariant every cluster in clusters {
+      first < from
+        and first < last
+        and items[first].point <= cluster.extent.start <= items[last - 1].point
+        and cluster.extent.end <= items[from - 1].point
+    }
+
+    invariant if first < from {
+      every entry in entries {
+        if is_in_run(items, entry.opening(), first, from) { is_in_one(entry.span, clusters) }
+      }
+    }
+
+    proof levels_are_depths(items, entries)
     to = @endpoints.next_dip(from + 1, 0) else panic("no span is open after the last endpoint")
     clusters.push(@cluster_between(from, to))
+    proof run_holds_spans(items, entries, from, to)
     from = to
   }
 
@@ -222,6 +303,12 @@ fn SpanMap.clusters_between(self, first: Int, last: Int) -> List<Cluster<P>> {
 }
 
 fn SpanMap.cluster_between(self, first: Int, last: Int) -> Cluster<P> {
+  proved require is_run(@endpoints.items(), first, last)
+  claim result.extent == extent_of(@endpoints.items(), first, last)
+  claim is_cluster(@entries.values(), result) by {
+    run_is_cluster(@endpoints.items(), @entries.values(), first, last, result)
+  }
+
   Cluster {
     extent: @extent_between(first, last),
     depth: @endpoints.peak(first, last),

@@ -10,3 +10,60 @@ spec fn covers<P: Ordered + Owned>(span: Span<P>, point: P) -> Bool {
 spec fn open_at<P: Ordered + Copy + Owned>(entries: [Entry<P>], point: P) -> Int {
   entries.count(entry => covers(entry.span, point))
 }
+
+spec fn overlap<P: Ordered + Owned>(a: Span<P>, b: Span<P>) -> Bool {
+  a.start < b.end and b.start < a.end
+}
+
+spec fn is_within<P: Ordered + Owned>(inner: Span<P>, outer: Span<P>) -> Bool {
+  outer.start <= inner.start and inner.end <= outer.end
+}
+
+// Whether some span reaches across a point, and doesn't merely start or end there.
+spec fn is_bridged<P: Ordered + Copy + Owned>(entries: [Entry<P>], point: P) -> Bool {
+  any entry in entries { entry.span.start < point < entry.span.end }
+}
+
+// An extent runs from one span's start to another's end, has no break in it, and cuts no span.
+spec fn is_extent<P: Ordered + Copy + Owned>(entries: [Entry<P>], extent: Span<P>) -> Bool {
+  extent.start < extent.end
+    and (any entry in entries { entry.span.start == extent.start })
+    and (any entry in entries { entry.span.end == extent.end })
+    and (every point: P {
+      if extent.start < point < extent.end { is_bridged(entries, point) }
+    })
+    and every entry in entries {
+      if overlap(entry.span, extent) { is_within(entry.span, extent) }
+    }
+}
+
+// The depth is reached at some point of the extent, and exceeded at none.
+spec fn is_depth<P: Ordered + Copy + Owned>(
+  entries: [Entry<P>],
+  extent: Span<P>,
+  depth: Int,
+) -> Bool {
+  (any point: P { covers(extent, point) and open_at(entries, point) == depth }) and every point: P {
+    if covers(extent, point) { open_at(entries, point) <= depth }
+  }
+}
+
+spec fn is_cluster<P: Ordered + Copy + Owned>(entries: [Entry<P>], cluster: Cluster<P>) -> Bool {
+  opaque
+
+  is_extent(entries, cluster.extent)
+    and is_depth(entries, cluster.extent, cluster.depth)
+    and cluster.size == entries.count(entry => is_within(entry.span, cluster.extent))
+}
+
+spec fn are_clusters_in_order<P: Ordered + Copy + Owned>(
+  entries: [Entry<P>],
+  clusters: [Cluster<P>],
+) -> Bool {
+  (every cluster in clusters { is_cluster(entries, cluster) })
+    and every i in 1..clusters.size { clusters[i - 1].extent.end <= clusters[i].extent.start }
+}
+
+spec fn is_in_one<P: Ordered + Owned>(span: Span<P>, clusters: [Cluster<P>]) -> Bool {
+  any cluster in clusters { is_within(span, cluster.extent) }
+}

@@ -1,0 +1,345 @@
+// Why a run of endpoints between two gaps of level 0 is a cluster.
+part of clusters
+
+spec fn is_run<P: Ordered + Copy + Owned>(items: [Endpoint<P>], first: Int, last: Int) -> Bool {
+  0 <= first < last <= items.size
+    and level_at(items, first) == 0
+    and level_at(items, last) == 0
+    and every gap in first + 1..last { level_at(items, gap) > 0 }
+}
+
+spec fn extent_of<P: Ordered + Copy + Owned>(
+  items: [Endpoint<P>],
+  first: Int,
+  last: Int,
+) -> Span<P> {
+  require 0 <= first < last <= items.size
+
+  Span { start: items[first].point, end: items[last - 1].point }
+}
+
+spec fn gap_for<P: Ordered + Copy + Owned>(items: [Endpoint<P>], bound: Endpoint<P>) -> Int {
+  claim 0 <= result <= items.size
+  claim if is_ordered(items) { is_gap_for(items, bound, result) }
+
+  items.find_where(item => not item < bound) else items.size
+}
+
+proof fn level_steps<P: Ordered + Copy + Owned>(items: [Endpoint<P>], index: Int) {
+  require 0 <= index < items.size
+  claim level_at(items, index + 1)
+    == level_at(items, index) + if items[index].is_start { 1 } else { -1 }
+
+  unfold level_at(items, index + 1)
+  unfold level_at(items, index)
+}
+
+proof fn levels_are_depths<P: Ordered + Copy + Owned>(items: [Endpoint<P>], entries: [Entry<P>]) {
+  require is_index_of(items, entries)
+  claim level_at(items, 0) == 0 and level_at(items, items.size) == 0
+  claim every gap in 0..=items.size { level_at(items, gap) >= 0 } by {
+    level_counts_spans(items, entries, gap)
+  }
+
+  unfold level_at(items, 0)
+  level_counts_spans(items, entries, items.size)
+}
+
+// No span is open in a gap of level 0, and some span is in any other.
+proof fn open_spans<P: Ordered + Copy + Owned>(
+  items: [Endpoint<P>],
+  entries: [Entry<P>],
+  gap: Int,
+) {
+  require is_index_of(items, entries), 0 <= gap <= items.size
+  claim (level_at(items, gap) > 0) == any entry in entries { is_open_in(items, entry, gap) }
+
+  level_counts_spans(items, entries, gap)
+  count_range(entries, entry => is_open_in(items, entry, gap))
+}
+
+proof fn run_has_edges<P: Ordered + Copy + Owned>(
+  items: [Endpoint<P>],
+  entries: [Entry<P>],
+  first: Int,
+  last: Int,
+) {
+  require is_index_of(items, entries), is_run(items, first, last)
+  claim items[first].is_start
+    and not items[last - 1].is_start
+    and items[first].point < items[last - 1].point
+
+  level_steps(items, first)
+  level_steps(items, last - 1)
+  prove first + 1 < last
+  prove items[first] < items[last - 1]
+}
+
+// Each span has both of its endpoints in a run, or else lies clear of it.
+proof fn run_holds_span<P: Ordered + Copy + Owned>(
+  items: [Endpoint<P>],
+  entries: [Entry<P>],
+  first: Int,
+  last: Int,
+  entry: Entry<P>,
+) {
+  require is_index_of(items, entries), is_run(items, first, last), entries.has(entry)
+
+  spec extent = extent_of(items, first, last)
+  claim overlap(entry.span, extent) == is_within(entry.span, extent)
+  claim is_within(entry.span, extent) == is_in_run(items, entry.opening(), first, last)
+  claim is_within(entry.span, extent) == is_in_run(items, entry.closing(), first, last)
+
+  has_both_ends(items, entries)
+  run_has_edges(items, entries, first, last)
+  open_spans(items, entries, first)
+  open_spans(items, entries, last)
+  prove not is_open_in(items, entry, first) and not is_open_in(items, entry, last)
+  prove is_before_gap(items, entry.opening(), last) == (entry.opening() <= items[last - 1])
+  prove is_before_gap(items, entry.closing(), last) == (entry.closing() <= items[last - 1])
+}
+
+spec fn is_in_run<P: Ordered + Copy + Owned>(
+  items: [Endpoint<P>],
+  endpoint: Endpoint<P>,
+  first: Int,
+  last: Int,
+) -> Bool {
+  require 0 <= first < last <= items.size
+
+  items[first] <= endpoint <= items[last - 1]
+}
+
+proof fn run_is_bridged<P: Ordered + Copy + Owned>(
+  items: [Endpoint<P>],
+  entries: [Entry<P>],
+  first: Int,
+  last: Int,
+  point: P,
+) {
+  require is_index_of(items, entries), is_run(items, first, last)
+  require items[first].point < point < items[last - 1].point
+  claim is_bridged(entries, point)
+
+  spec bound = Endpoint { point, is_start: true, serial: 0 }
+  spec gap = gap_for(items, bound)
+  prove first < gap < last
+  open_spans(items, entries, gap)
+  has_both_ends(items, entries)
+  prove every entry in entries {
+    if is_open_in(items, entry, gap) { entry.opening() < bound and not entry.closing() < bound }
+  }
+}
+
+proof fn run_has_extent<P: Ordered + Copy + Owned>(
+  items: [Endpoint<P>],
+  entries: [Entry<P>],
+  first: Int,
+  last: Int,
+) {
+  require is_index_of(items, entries), is_run(items, first, last)
+
+  spec extent = extent_of(items, first, last)
+  claim is_extent(entries, extent)
+
+  run_has_edges(items, entries, first, last)
+  has_both_ends(items, entries)
+  prove any entry in entries { entry.span.start == extent.start }
+  prove any entry in entries { entry.span.end == extent.end }
+  prove every point: P {
+    if extent.start < point < extent.end { is_bridged(entries, point) }
+  } by {
+    run_is_bridged(items, entries, first, last, point)
+  }
+
+  prove every entry in entries {
+    if overlap(entry.span, extent) { is_within(entry.span, extent) }
+  } by {
+    run_holds_span(items, entries, first, last, entry)
+  }
+}
+
+// A peak lies between a start and an end, which can't be at one point. So it's a real depth, and
+// not a count partway through the endpoints that tie at a point.
+proof fn peak_is_reached<P: Ordered + Copy + Owned>(
+  items: [Endpoint<P>],
+  entries: [Entry<P>],
+  first: Int,
+  last: Int,
+  gap: Int,
+) {
+  require is_index_of(items, entries), is_run(items, first, last), first <= gap <= last
+  require every other in first..=last { level_at(items, other) <= level_at(items, gap) }
+  claim any point: P {
+    covers(extent_of(items, first, last), point) and open_at(entries, point) == level_at(items, gap)
+  }
+
+  level_steps(items, first)
+  prove level_at(items, first + 1) > 0
+  prove first < gap < last
+  level_steps(items, gap - 1)
+  level_steps(items, gap)
+  spec point = items[gap - 1].point
+  prove items[gap - 1].is_start and not items[gap].is_start and point < items[gap].point
+  has_both_ends(items, entries)
+  level_is_depth(items, entries, point, gap)
+  prove covers(extent_of(items, first, last), point)
+}
+
+proof fn run_has_depth<P: Ordered + Copy + Owned>(
+  items: [Endpoint<P>],
+  entries: [Entry<P>],
+  first: Int,
+  last: Int,
+  depth: Int,
+) {
+  require is_index_of(items, entries),
+    is_run(items, first, last),
+    is_peak(items, first, last, depth)
+
+  spec extent = extent_of(items, first, last)
+  claim is_depth(entries, extent, depth)
+
+  prove every gap in first..=last {
+    if level_at(items, gap) == depth {
+      any point: P { covers(extent, point) and open_at(entries, point) == depth }
+    }
+  } by {
+    peak_is_reached(items, entries, first, last, gap)
+  }
+
+  prove any point: P { covers(extent, point) and open_at(entries, point) == depth }
+  prove every point: P {
+    if covers(extent, point) { open_at(entries, point) <= depth }
+  } by {
+    spec gap = gap_for(items, Endpoint { point, is_start: true, serial: Int.max_value() })
+    level_is_depth(items, entries, point, gap)
+    prove first <= gap <= last
+  }
+}
+
+proof fn counts_run<P: Ordered + Copy + Owned>(items: [Endpoint<P>], first: Int, last: Int) {
+  require is_ordered(items), 0 <= first < last <= items.size
+  claim items.sum(item => Int(is_in_run(items, item, first, last))) == last - first
+
+  sum_same(items[..first], item => Int(is_in_run(items, item, first, last)), _ => 0)
+  sum_same(items[first..last], item => Int(is_in_run(items, item, first, last)), _ => 1)
+  sum_same(items[last..], item => Int(is_in_run(items, item, first, last)), _ => 0)
+}
+
+proof fn run_has_size<P: Ordered + Copy + Owned>(
+  items: [Endpoint<P>],
+  entries: [Entry<P>],
+  first: Int,
+  last: Int,
+) {
+  require is_index_of(items, entries), is_run(items, first, last)
+
+  spec extent = extent_of(items, first, last)
+  claim last - first == 2 * entries.count(entry => is_within(entry.span, extent))
+
+  counts_run(items, first, last)
+  is_reordering(items, entries)
+  permutation_sum(items, endpoints_of(entries), item => Int(is_in_run(items, item, first, last)))
+  prove every entry in entries {
+    is_within(entry.span, extent) == is_in_run(items, entry.opening(), first, last)
+      and is_within(entry.span, extent) == is_in_run(items, entry.closing(), first, last)
+  } by {
+    run_holds_span(items, entries, first, last, entry)
+  }
+}
+
+proof fn run_is_cluster<P: Ordered + Copy + Owned>(
+  items: [Endpoint<P>],
+  entries: [Entry<P>],
+  first: Int,
+  last: Int,
+  cluster: Cluster<P>,
+) {
+  require is_index_of(items, entries), is_run(items, first, last)
+  require cluster.extent == extent_of(items, first, last),
+    is_peak(items, first, last, cluster.depth),
+    cluster.size == (last - first) / 2
+  claim is_cluster(entries, cluster)
+
+  run_has_extent(items, entries, first, last)
+  run_has_depth(items, entries, first, last, cluster.depth)
+  run_has_size(items, entries, first, last)
+  unfold is_cluster(entries, cluster)
+}
+
+// A span is open in the gap just before its end.
+proof fn span_is_open<P: Ordered + Copy + Owned>(
+  items: [Endpoint<P>],
+  entries: [Entry<P>],
+  entry: Entry<P>,
+  gap: Int,
+) {
+  require is_index_of(items, entries), entries.has(entry), is_gap_for(items, entry.closing(), gap)
+  claim gap < items.size and items[gap] == entry.closing() and level_at(items, gap) > 0
+
+  has_both_ends(items, entries)
+  prove gap < items.size and items[gap] == entry.closing()
+  open_spans(items, entries, gap)
+  prove is_open_in(items, entry, gap)
+}
+
+// A span that starts at or before the end of a run either lies in it, or starts before it.
+proof fn run_holds_spans<P: Ordered + Copy + Owned>(
+  items: [Endpoint<P>],
+  entries: [Entry<P>],
+  first: Int,
+  last: Int,
+) {
+  require is_index_of(items, entries), is_run(items, first, last)
+  claim every entry in entries {
+    if entry.opening() <= items[last - 1] {
+      is_within(entry.span, extent_of(items, first, last))
+        or (first > 0 and entry.opening() <= items[first - 1])
+    }
+  } by {
+    run_holds_span(items, entries, first, last, entry)
+    has_both_ends(items, entries)
+  }
+}
+
+spec fn ends_after<P: Ordered + Copy + Owned>(
+  items: [Endpoint<P>],
+  cluster: Cluster<P>,
+  first: Int,
+) -> Bool {
+  require first >= 0
+
+  any gap in first + 1..=items.size {
+    level_at(items, gap) == 0 and cluster.extent.end == items[gap - 1].point
+  }
+}
+
+// A span that overlaps a window starts after any gap of level 0 that's before the window.
+proof fn window_holds_starts<P: Ordered + Copy + Owned>(
+  items: [Endpoint<P>],
+  entries: [Entry<P>],
+  window: Span<P>,
+  first: Int,
+  gap: Int,
+  last: Int,
+) {
+  require is_index_of(items, entries), 0 <= first <= gap
+  require is_gap_for(
+    items,
+    Endpoint { point: window.start, is_start: true, serial: Int.max_value() },
+    gap,
+  )
+  require is_gap_for(items, Endpoint { point: window.end, is_start: true, serial: 0 }, last)
+  require level_at(items, first) == 0
+  claim every entry in entries {
+    if overlap(entry.span, window) {
+      first < last and is_in_run(items, entry.opening(), first, last)
+    }
+  } by {
+    has_both_ends(items, entries)
+    open_spans(items, entries, first)
+    prove not is_open_in(items, entry, first)
+    prove not is_before_gap(items, entry.closing(), first)
+  }
+}
