@@ -10,7 +10,7 @@
 
 pub module
 
-part rules, proofs/endpoints, proofs/runs
+part rules, laws, proofs/endpoints, proofs/runs, proofs/chains
 
 import ./tree { Endpoint, Tree, is_gap_for, is_ordered, is_peak, level_at }
 

@@ -19,6 +19,29 @@ spec fn is_within<P: Ordered + Owned>(inner: Span<P>, outer: Span<P>) -> Bool {
   outer.start <= inner.start and inner.end <= outer.end
 }
 
+spec fn has_span<P: Ordered + Copy + Owned>(entries: [Entry<P>], span: Span<P>) -> Bool {
+  any entry in entries { entry.span == span }
+}
+
+spec data Chain<P: Ordered + Copy + Owned> { spans: List<Span<P>> }
+
+// Whether this is a list of the map's spans from one to another, in which each overlaps the next.
+spec fn Chain.connects(self, entries: [Entry<P>], from: Span<P>, to: Span<P>) -> Bool {
+  @spans.size > 0
+    and @spans[0] == from
+    and @spans[@spans.size - 1] == to
+    and (every span in @spans { has_span(entries, span) })
+    and every i in 1..@spans.size { overlap(@spans[i - 1], @spans[i]) }
+}
+
+spec fn are_connected<P: Ordered + Copy + Owned>(
+  entries: [Entry<P>],
+  from: Span<P>,
+  to: Span<P>,
+) -> Bool {
+  any chain: Chain<P> { chain.connects(entries, from, to) }
+}
+
 // Whether some span reaches across a point, and doesn't merely start or end there.
 spec fn is_bridged<P: Ordered + Copy + Owned>(entries: [Entry<P>], point: P) -> Bool {
   any entry in entries { entry.span.start < point < entry.span.end }
