@@ -10,7 +10,7 @@
 
 pub module
 
-part rules, laws, proofs/endpoints, proofs/runs, proofs/chains
+part rules, laws, proofs/endpoints, proofs/runs, proofs/chains, proofs/preview
 
 import ./tree { Endpoint, Tree, is_gap_for, is_ordered, is_peak, level_at }
 
@@ -202,21 +202,65 @@ pub fn SpanMap.keys_starting_in(self, window: Span<P>) -> List<K> {
 // is empty if the span is alone, and has several if the cluster would split. Returns none if the
 // key has no span. It takes O(log n) time for each piece, however many spans they hold.
 pub fn SpanMap.preview_removal(self, key: K) -> List<Cluster<P>>? {
+  claim (result is none) == (@get(key) is none)
+  claim if result is some(pieces)
+      and @entries.get(key) is some(entry)
+      and @cluster_of(key) is some(cluster) {
+    are_pieces_of(without(@entries.values(), entry), cluster.extent, pieces)
+  }
+
   entry = try @entries.get(key)
 
   // The span is open from the gap `opened` to the gap `closing`, so those levels would fall by 1.
   opened = @endpoints.count_before(entry.opening()) + 1
   closing = @endpoints.count_before(entry.closing())
+  spec items = @endpoints.items()
+  spec others = without(@entries.values(), entry)
+  proof span_is_placed(items, @entries.values(), entry, opened, closing)
   (first, last) = @run_around(closing)
 
   // If one of the span's own endpoints is at the cluster's edge, that edge would move in.
   var from = if opened == first + 1 { opened } else { first }, pieces = List<Cluster<P>>()
   end = if closing == last - 1 { closing } else { last }
+  spec begin = from
+  proof others_start_inside(
+    items,
+    @entries.values(),
+    entry,
+    opened,
+    closing,
+    first,
+    last,
+    from,
+    end,
+  )
   while from < end {
+    invariant begin <= from <= end
+    invariant from == end
+      or (from < closing
+        and from != opened - 1
+        and level_without(items, opened, closing, from) == 0)
+    invariant are_clusters_in_order(others, pieces)
+    invariant every piece in pieces {
+      begin < from
+        and items[first].point <= piece.extent.start
+        and piece.extent.end <= items[from - 1].point
+    }
+
+    invariant if begin < from {
+      every other in others {
+        if is_in_run(items, other.opening(), begin, from) { is_in_one(other.span, pieces) }
+      }
+    }
+
     // The cluster would break at each gap where this span is the only one that's open.
     dip = @endpoints.next_dip(max(from + 1, opened), 1) else panic("the cluster ends at level 0")
     to = if dip <= closing { dip } else { end }
-    pieces.push(@piece_between(from, to, opened, closing))
+    prove is_piece(items, opened, closing, from, to)
+    piece = @piece_between(from, to, opened, closing)
+    proof piece_is_cluster(items, @entries.values(), entry, opened, closing, from, to, piece)
+    proof has_both_ends(items, @entries.values())
+    pieces.push(piece)
     from = to
   }
 
@@ -225,6 +269,10 @@ pub fn SpanMap.preview_removal(self, key: K) -> List<Cluster<P>>? {
 
 // What a run would be as a cluster, without the span that's open from `opened` to `closing`.
 fn SpanMap.piece_between(self, first: Int, last: Int, opened: Int, closing: Int) -> Cluster<P> {
+  proved require 0 < opened <= closing < @endpoints.size
+  proved require is_piece(@endpoints.items(), opened, closing, first, last)
+  claim describes_piece(@endpoints.items(), opened, closing, first, last, result)
+
   var depth = @endpoints.peak(max(first, opened), min(last, closing)) - 1
   var endpoint_count = last - first
   if first < opened {

@@ -90,3 +90,20 @@ spec fn are_clusters_in_order<P: Ordered + Copy + Owned>(
 spec fn is_in_one<P: Ordered + Owned>(span: Span<P>, clusters: [Cluster<P>]) -> Bool {
   any cluster in clusters { is_within(span, cluster.extent) }
 }
+
+spec fn without<P: Ordered + Copy + Owned>(entries: [Entry<P>], removed: Entry<P>) -> [Entry<P>] {
+  entries.filter(entry => entry != removed)
+}
+
+// Whether `pieces` is just the clusters that these entries form within an extent.
+spec fn are_pieces_of<P: Ordered + Copy + Owned>(
+  entries: [Entry<P>],
+  extent: Span<P>,
+  pieces: [Cluster<P>],
+) -> Bool {
+  are_clusters_in_order(entries, pieces)
+    and (every piece in pieces { is_within(piece.extent, extent) })
+    and every entry in entries {
+      if is_within(entry.span, extent) { is_in_one(entry.span, pieces) }
+    }
+}

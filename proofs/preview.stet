@@ -1,0 +1,304 @@
+// Why each piece of a preview is a cluster of the other spans: it's a run in the list of endpoints
+// that the removal would leave.
+part of clusters
+
+// Whether a span's start is just before the gap `opened`, and its end just after the gap `closing`.
+spec fn is_placed<P: Ordered + Copy + Owned>(
+  items: [Endpoint<P>],
+  entry: Entry<P>,
+  opened: Int,
+  closing: Int,
+) -> Bool {
+  0 < opened <= closing < items.size
+    and items[opened - 1] == entry.opening()
+    and items[closing] == entry.closing()
+}
+
+spec fn level_without<P: Ordered + Copy + Owned>(
+  items: [Endpoint<P>],
+  opened: Int,
+  closing: Int,
+  gap: Int,
+) -> Int {
+  require 0 <= gap <= items.size
+
+  level_at(items, gap) - Int(opened <= gap <= closing)
+}
+
+spec fn items_without<P: Ordered + Copy + Owned>(
+  items: [Endpoint<P>],
+  opened: Int,
+  closing: Int,
+) -> [Endpoint<P>] {
+  require 0 < opened <= closing < items.size
+
+  items[..opened - 1] + items[opened..closing] + items[closing + 1..]
+}
+
+// Where a gap would be once those two endpoints had gone.
+spec fn gap_without(opened: Int, closing: Int, gap: Int) -> Int {
+  gap - Int(gap >= opened) - Int(gap > closing)
+}
+
+// A run of the lowered levels, which reaches into the span, and neither begins nor ends with it.
+spec fn is_piece<P: Ordered + Copy + Owned>(
+  items: [Endpoint<P>],
+  opened: Int,
+  closing: Int,
+  first: Int,
+  last: Int,
+) -> Bool {
+  0 <= first < last <= items.size
+    and first < closing
+    and first != opened - 1
+    and last > opened
+    and last != closing + 1
+    and level_without(items, opened, closing, first) == 0
+    and level_without(items, opened, closing, last) == 0
+    and every gap in first + 1..last { level_without(items, opened, closing, gap) > 0 }
+}
+
+spec fn is_peak_without<P: Ordered + Copy + Owned>(
+  items: [Endpoint<P>],
+  opened: Int,
+  closing: Int,
+  first: Int,
+  last: Int,
+  peak: Int,
+) -> Bool {
+  require 0 <= first, last <= items.size
+
+  (every gap in first..=last { level_without(items, opened, closing, gap) <= peak })
+    and any gap in first..=last { level_without(items, opened, closing, gap) == peak }
+}
+
+proof fn span_is_placed<P: Ordered + Copy + Owned>(
+  items: [Endpoint<P>],
+  entries: [Entry<P>],
+  entry: Entry<P>,
+  opened: Int,
+  closing: Int,
+) {
+  require is_index_of(items, entries), entries.has(entry)
+  require is_gap_for(items, entry.opening(), opened - 1),
+    is_gap_for(items, entry.closing(), closing)
+  claim is_placed(items, entry, opened, closing)
+  claim every gap in opened..=closing { level_at(items, gap) > 0 } by {
+    has_both_ends(items, entries)
+    open_spans(items, entries, gap)
+    prove is_open_in(items, entry, gap)
+  }
+
+  claim level_at(items, opened) == level_at(items, opened - 1) + 1
+  claim level_at(items, closing) == level_at(items, closing + 1) + 1
+
+  has_both_ends(items, entries)
+  prove is_placed(items, entry, opened, closing)
+  level_steps(items, opened - 1)
+  level_steps(items, closing)
+}
+
+proof fn counts_others<P: Ordered + Copy + Owned>(
+  entries: [Entry<P>],
+  entry: Entry<P>,
+  endpoint: Endpoint<P>,
+) {
+  claim entries.count(each => each.has(endpoint))
+    == without(entries, entry).count(each => each.has(endpoint))
+      + if entry.has(endpoint) { entries.count_of(entry) } else { 0 }
+}
+
+proof fn rest_is_indexed<P: Ordered + Copy + Owned>(
+  items: [Endpoint<P>],
+  entries: [Entry<P>],
+  entry: Entry<P>,
+  opened: Int,
+  closing: Int,
+) {
+  require is_index_of(items, entries), entries.has(entry), is_placed(items, entry, opened, closing)
+
+  spec rest = items_without(items, opened, closing)
+  claim is_index_of(rest, without(entries, entry))
+
+  has_no_repeats(items)
+  prove is_ordered(rest)
+  prove items
+    == items[..opened - 1]
+      + [entry.opening()]
+      + items[opened..closing]
+      + [entry.closing()]
+      + items[closing + 1..]
+  counts_others(entries, entry, entry.opening())
+  prove entries.count_of(entry) == 1
+  prove every endpoint: Endpoint<P> {
+    rest.count_of(endpoint) == items.count_of(endpoint) - Int(entry.has(endpoint))
+  }
+
+  prove every endpoint: Endpoint<P> {
+    rest.count_of(endpoint) == without(entries, entry).count(each => each.has(endpoint))
+  } by {
+    counts_others(entries, entry, endpoint)
+  }
+}
+
+proof fn level_is_lowered<P: Ordered + Copy + Owned>(
+  items: [Endpoint<P>],
+  entry: Entry<P>,
+  opened: Int,
+  closing: Int,
+  gap: Int,
+) {
+  require is_placed(items, entry, opened, closing), 0 <= gap <= items.size
+
+  spec rest = items_without(items, opened, closing)
+  claim level_at(rest, gap_without(opened, closing, gap))
+    == level_without(items, opened, closing, gap)
+
+  decreases gap
+
+  if gap == 0 {
+    unfold level_at(rest, 0)
+    unfold level_at(items, 0)
+  } else {
+    level_is_lowered(items, entry, opened, closing, gap - 1)
+    level_steps(items, gap - 1)
+    if gap != opened and gap != closing + 1 {
+      level_steps(rest, gap_without(opened, closing, gap - 1))
+    }
+  }
+}
+
+proof fn piece_is_run<P: Ordered + Copy + Owned>(
+  items: [Endpoint<P>],
+  entry: Entry<P>,
+  opened: Int,
+  closing: Int,
+  first: Int,
+  last: Int,
+) {
+  require is_placed(items, entry, opened, closing), is_piece(items, opened, closing, first, last)
+
+  spec rest = items_without(items, opened, closing)
+  spec from = gap_without(opened, closing, first)
+  spec to = gap_without(opened, closing, last)
+  claim is_run(rest, from, to)
+  claim rest[from] == items[first] and rest[to - 1] == items[last - 1]
+
+  level_is_lowered(items, entry, opened, closing, first)
+  level_is_lowered(items, entry, opened, closing, last)
+  prove every gap in from + 1..to { level_at(rest, gap) > 0 } by {
+    level_is_lowered(items, entry, opened, closing, gap + Int(gap >= opened) + Int(gap >= closing))
+  }
+}
+
+proof fn piece_has_peak<P: Ordered + Copy + Owned>(
+  items: [Endpoint<P>],
+  entry: Entry<P>,
+  opened: Int,
+  closing: Int,
+  first: Int,
+  last: Int,
+  peak: Int,
+) {
+  require is_placed(items, entry, opened, closing), is_piece(items, opened, closing, first, last)
+  require is_peak_without(items, opened, closing, first, last, peak)
+
+  spec rest = items_without(items, opened, closing)
+  spec from = gap_without(opened, closing, first)
+  spec to = gap_without(opened, closing, last)
+  claim is_peak(rest, from, to, peak)
+
+  prove every gap in from..=to { level_at(rest, gap) <= peak } by {
+    level_is_lowered(items, entry, opened, closing, gap + Int(gap >= opened) + Int(gap >= closing))
+    level_is_lowered(items, entry, opened, closing, first)
+  }
+
+  prove every gap in first..=last {
+    if level_without(items, opened, closing, gap) == peak {
+      any other in from..=to { level_at(rest, other) == peak }
+    }
+  } by {
+    level_is_lowered(items, entry, opened, closing, gap)
+  }
+}
+
+proof fn piece_is_cluster<P: Ordered + Copy + Owned>(
+  items: [Endpoint<P>],
+  entries: [Entry<P>],
+  entry: Entry<P>,
+  opened: Int,
+  closing: Int,
+  first: Int,
+  last: Int,
+  piece: Cluster<P>,
+) {
+  require is_index_of(items, entries), entries.has(entry), is_placed(items, entry, opened, closing)
+  require is_piece(items, opened, closing, first, last),
+    describes_piece(items, opened, closing, first, last, piece)
+
+  spec others = without(entries, entry)
+  claim is_cluster(others, piece)
+  claim every other in others {
+    if is_in_run(items, other.opening(), first, last) { is_within(other.span, piece.extent) }
+  }
+
+  spec rest = items_without(items, opened, closing)
+  spec from = gap_without(opened, closing, first)
+  spec to = gap_without(opened, closing, last)
+  rest_is_indexed(items, entries, entry, opened, closing)
+  piece_is_run(items, entry, opened, closing, first, last)
+  piece_has_peak(items, entry, opened, closing, first, last, piece.depth)
+  run_is_cluster(rest, others, from, to, piece)
+  prove every other in others {
+    if is_in_run(items, other.opening(), first, last) { is_within(other.span, piece.extent) }
+  } by {
+    run_holds_span(rest, others, from, to, other)
+  }
+}
+
+spec fn describes_piece<P: Ordered + Copy + Owned>(
+  items: [Endpoint<P>],
+  opened: Int,
+  closing: Int,
+  first: Int,
+  last: Int,
+  piece: Cluster<P>,
+) -> Bool {
+  require 0 <= first < last <= items.size
+
+  piece.extent == extent_of(items, first, last)
+    and is_peak_without(items, opened, closing, first, last, piece.depth)
+    and piece.size == (gap_without(opened, closing, last) - gap_without(opened, closing, first)) / 2
+}
+
+// The other spans of a cluster start in its run, and not at either of this span's endpoints.
+proof fn others_start_inside<P: Ordered + Copy + Owned>(
+  items: [Endpoint<P>],
+  entries: [Entry<P>],
+  entry: Entry<P>,
+  opened: Int,
+  closing: Int,
+  first: Int,
+  last: Int,
+  from: Int,
+  end: Int,
+) {
+  require is_index_of(items, entries),
+    entries.has(entry),
+    is_placed(items, entry, opened, closing),
+    is_run(items, first, last)
+  require first < opened, closing < last
+  require from == if opened == first + 1 { opened } else { first }
+  require end == if closing == last - 1 { closing } else { last }
+  claim every other in without(entries, entry) {
+    if is_within(other.span, extent_of(items, first, last)) {
+      from < end and is_in_run(items, other.opening(), from, end)
+    }
+  } by {
+    run_holds_span(items, entries, first, last, other)
+    has_both_ends(items, entries)
+    rest_is_indexed(items, entries, entry, opened, closing)
+    has_both_ends(items_without(items, opened, closing), without(entries, entry))
+    prove other.opening() != entry.opening()
+  }
+}
