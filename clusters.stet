@@ -10,7 +10,7 @@
 
 pub module
 
-part rules, laws, proofs/endpoints, proofs/runs, proofs/chains, proofs/preview
+part rules, laws, proofs/endpoints, proofs/runs, proofs/chains, proofs/preview, proofs/removal
 
 import ./tree { Endpoint, Tree, is_gap_for, is_ordered, is_peak, level_at }
 
@@ -109,9 +109,19 @@ pub fn SpanMap.remove(edit self, key: K) -> Span<P>? {
   claim result == (old self).get(key) and @get(key) is none
   claim every other: K { other == key or @get(other) == (old self).get(other) }
 
+  // It leaves what its preview showed.
+  claim if (old self).preview_removal(key) is some(pieces)
+      and (old self).cluster_of(key) is some(cluster) {
+    are_pieces_of(@entries.values(), cluster.extent, pieces)
+      and every piece in pieces { @cluster_at(piece.extent.start) == piece }
+  }
+
+  spec before = self
   entry = try @entries.swap_remove(key)
   _ = @keys_by_serial.swap_remove(entry.serial)
   remove_endpoints(edit @endpoints, entry)
+  proof entry_is_unique(before.endpoints.items(), before.entries.values(), entry)
+  proof pieces_are_found(before, self, key)
   entry.span
 }
 

@@ -1,0 +1,76 @@
+// Why a removal leaves the clusters that its preview showed, though it reorders the entries.
+part of clusters
+
+proof fn order_is_ignored<P: Ordered + Copy + Owned>(
+  a: [Entry<P>],
+  b: [Entry<P>],
+  cluster: Cluster<P>,
+) {
+  require is_permutation(a, b), is_cluster(a, cluster)
+  claim is_cluster(b, cluster)
+
+  unfold is_cluster(a, cluster)
+  unfold is_cluster(b, cluster)
+  permutation_has_same_items(a, b)
+  prove every point: P { open_at(a, point) == open_at(b, point) }
+  prove every point: P { is_bridged(a, point) == is_bridged(b, point) }
+  prove is_extent(b, cluster.extent)
+  prove is_depth(b, cluster.extent, cluster.depth)
+}
+
+proof fn cluster_is_found<K: Key + Copy + Owned, P: Ordered + Copy + Owned>(
+  map: SpanMap<K, P>,
+  cluster: Cluster<P>,
+) {
+  require is_cluster(map.entries.values(), cluster)
+  claim map.cluster_at(cluster.extent.start) == cluster
+
+  unfold is_cluster(map.entries.values(), cluster)
+  count_range(map.entries.values(), entry => covers(entry.span, cluster.extent.start))
+  prove open_at(map.entries.values(), cluster.extent.start) > 0
+  if map.cluster_at(cluster.extent.start) is some(found) {
+    clusters_are_disjoint(map.entries.values(), cluster, found)
+  }
+}
+
+proof fn pieces_are_found<K: Key + Copy + Owned, P: Ordered + Copy + Owned>(
+  before: SpanMap<K, P>,
+  after: SpanMap<K, P>,
+  key: K,
+) {
+  require before.entries.get(key) is some(entry)
+    and is_permutation(without(before.entries.values(), entry), after.entries.values())
+  claim if before.preview_removal(key) is some(pieces) and before.cluster_of(key) is some(cluster) {
+    are_pieces_of(after.entries.values(), cluster.extent, pieces)
+  }
+
+  claim if before.preview_removal(key) is some(pieces) and before.cluster_of(key) is not none {
+    every piece in pieces { after.cluster_at(piece.extent.start) == piece }
+  }
+
+  if before.entries.get(key) is some(entry)
+      and before.preview_removal(key) is some(pieces)
+      and before.cluster_of(key) is not none {
+    spec others = without(before.entries.values(), entry)
+    permutation_has_same_items(others, after.entries.values())
+    prove every piece in pieces { is_cluster(after.entries.values(), piece) } by {
+      order_is_ignored(others, after.entries.values(), piece)
+    }
+
+    prove every piece in pieces { after.cluster_at(piece.extent.start) == piece } by {
+      cluster_is_found(after, piece)
+    }
+  }
+}
+
+proof fn entry_is_unique<P: Ordered + Copy + Owned>(
+  items: [Endpoint<P>],
+  entries: [Entry<P>],
+  entry: Entry<P>,
+) {
+  require is_index_of(items, entries), entries.has(entry)
+  claim entries.count_of(entry) == 1
+
+  has_no_repeats(items)
+  counts_others(entries, entry, entry.opening())
+}
