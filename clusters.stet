@@ -187,6 +187,8 @@ pub fn SpanMap.clusters_in(self, window: Span<P>) -> List<Cluster<P>> {
     every entry in @entries.values() {
       if overlap(entry.span, window) { is_in_one(entry.span, result) }
     }
+  } else {
+    result.is_empty()
   }
 
   if not is_span(window.start, window.end) { return [] }
@@ -201,10 +203,17 @@ pub fn SpanMap.clusters_in(self, window: Span<P>) -> List<Cluster<P>> {
 // were added. For a cluster's extent, those are its members. It takes O(log n) time, and O(1) more
 // for each key.
 pub fn SpanMap.keys_starting_in(self, window: Span<P>) -> List<K> {
+  claim every key, entry in @entries {
+    if covers(window, entry.span.start) { result.has(key) }
+  }
+
+  claim every key in result { @get(key) is some(span) and covers(window, span.start) }
+
   if not is_span(window.start, window.end) { return [] }
   var serials = List<Int>()
   (first, last) = (@gap_before_starts(window.start), @gap_before_starts(window.end))
   @endpoints.collect_starts(first, last, edit serials)
+  proof serials_name_starts(self, window, first, last, serials)
   serials.map(serial => @keys_by_serial.get(serial) else panic("each endpoint has a key"))
 }
 
