@@ -127,6 +127,7 @@ pub fn SpanMap.remove(edit self, key: K) -> Span<P>? {
 
 // The number of spans that are open at a point. It takes O(log n) time.
 pub fn SpanMap.depth_at(self, point: P) -> Int {
+  claim never panics except ["deep recursion"]
   claim result == open_at(@entries.values(), point)
 
   proof level_is_depth(@endpoints.items(), @entries.values(), point, @gap_at(point))
@@ -135,6 +136,7 @@ pub fn SpanMap.depth_at(self, point: P) -> Int {
 
 // The cluster that a key's span is in, or none if the key has no span. It takes O(log n) time.
 pub fn SpanMap.cluster_of(self, key: K) -> Cluster<P>? {
+  claim never panics except ["deep recursion"]
   claim (result is none) == (@get(key) is none)
   claim if result is some(cluster) and @get(key) is some(span) {
     is_cluster(@entries.values(), cluster) and is_within(span, cluster.extent)
@@ -154,6 +156,7 @@ pub fn SpanMap.cluster_of(self, key: K) -> Cluster<P>? {
 
 // The cluster that covers a point, or none if no span is open there. It takes O(log n) time.
 pub fn SpanMap.cluster_at(self, point: P) -> Cluster<P>? {
+  claim never panics except ["deep recursion"]
   claim (result is none) == (open_at(@entries.values(), point) == 0)
   claim if result is some(cluster) {
     is_cluster(@entries.values(), cluster) and covers(cluster.extent, point)
@@ -167,6 +170,7 @@ pub fn SpanMap.cluster_at(self, point: P) -> Cluster<P>? {
 
 // All the clusters, in order. It takes O(log n) time for each.
 pub fn SpanMap.clusters(self) -> List<Cluster<P>> {
+  claim never panics except ["deep recursion"]
   claim are_clusters_in_order(@entries.values(), result)
   claim every entry in @entries.values() { is_in_one(entry.span, result) }
 
@@ -178,6 +182,7 @@ pub fn SpanMap.clusters(self) -> List<Cluster<P>> {
 // The clusters that overlap a window, in order and not clipped to it. It takes O(log n) time for
 // each.
 pub fn SpanMap.clusters_in(self, window: Span<P>) -> List<Cluster<P>> {
+  claim never panics except ["deep recursion"]
   claim are_clusters_in_order(@entries.values(), result)
   claim every cluster in result {
     window.start < cluster.extent.end and cluster.extent.start < window.end
@@ -203,6 +208,7 @@ pub fn SpanMap.clusters_in(self, window: Span<P>) -> List<Cluster<P>> {
 // were added. For a cluster's extent, those are its members. It takes O(log n) time, and O(1) more
 // for each key.
 pub fn SpanMap.keys_starting_in(self, window: Span<P>) -> List<K> {
+  claim never panics except ["deep recursion"]
   claim every key, entry in @entries {
     if covers(window, entry.span.start) { result.has(key) }
   }
@@ -214,6 +220,7 @@ pub fn SpanMap.keys_starting_in(self, window: Span<P>) -> List<K> {
   (first, last) = (@gap_before_starts(window.start), @gap_before_starts(window.end))
   @endpoints.collect_starts(first, last, edit serials)
   proof serials_name_starts(self, window, first, last, serials)
+  prove every serial in serials { @keys_by_serial.has(serial) }
   serials.map(serial => @keys_by_serial.get(serial) else panic("each endpoint has a key"))
 }
 
@@ -221,6 +228,7 @@ pub fn SpanMap.keys_starting_in(self, window: Span<P>) -> List<K> {
 // is empty if the span is alone, and has several if the cluster would split. Returns none if the
 // key has no span. It takes O(log n) time for each piece, however many spans they hold.
 pub fn SpanMap.preview_removal(self, key: K) -> List<Cluster<P>>? {
+  claim never panics except ["deep recursion"]
   claim (result is none) == (@get(key) is none)
   claim if result is some(pieces)
       and @entries.get(key) is some(entry)

@@ -24,7 +24,7 @@ fn Endpoint.level_change(self) -> Int {
 pub type Tree<P: Ordered + Owned> {
   root: Box<Node<P>>?,
   height: Int,
-  pub readonly size: Int,
+  pub readonly size: Size,
   last_level: Int,
   lowest_level: Int,
   highest_level: Int,
@@ -44,7 +44,9 @@ pub type Tree<P: Ordered + Owned> {
       and @highest_level
         == max(node.left.highest_level, node.right_level() + node.right.highest_level)
   }
-  claim @height >= 0 and @size >= 0
+  claim 0 <= @height <= @size
+  claim -@size <= @lowest_level <= min(@last_level, 0)
+    and max(@last_level, 0) <= @highest_level <= @size
 
 type Node<P: Ordered + Owned> { left: Tree<P>, endpoint: Endpoint<P>, right: Tree<P> }
 
@@ -88,9 +90,10 @@ pub fn Tree.get(self, index: Int) -> read Endpoint<P> {
 
 // Appends the serial numbers of the starts that lie between two gaps, in order.
 pub fn Tree.collect_starts(self, first: Int, last: Int, edit serials: List<Int>) {
+  require first >= 0
   claim every serial: Int {
     serials.has(serial)
-      == ((old serials).has(serial) or any index in max(first, 0)..min(last, @size) {
+      == ((old serials).has(serial) or any index in first..min(last, @size) {
         @items()[index].is_start and @items()[index].serial == serial
       })
   }
@@ -100,7 +103,7 @@ pub fn Tree.collect_starts(self, first: Int, last: Int, edit serials: List<Int>)
   middle = node.right_gap()
   node.left.collect_starts(first, last, edit serials)
   if first < middle <= last and node.endpoint.is_start { serials.push(node.endpoint.serial) }
-  node.right.collect_starts(first - middle, last - middle, edit serials)
+  node.right.collect_starts(max(first - middle, 0), last - middle, edit serials)
 }
 
 // Counts the endpoints that come before `bound`, which needn't be in the tree.
@@ -145,6 +148,7 @@ pub fn Tree.peak(self, first: Int, last: Int) -> Int {
 // Finds the first gap at or after `gap` whose level is at most `limit`.
 pub fn Tree.next_dip(self, gap: Int, limit: Int) -> Int? {
   require gap >= 0
+  proved require can_shift(limit, @size)
   claim if result is some(found) { gap <= found <= @size and level_at(@items(), found) <= limit }
   claim every other in gap..(result else @size + 1) { level_at(@items(), other) > limit }
 
@@ -159,6 +163,7 @@ pub fn Tree.next_dip(self, gap: Int, limit: Int) -> Int? {
 
 // Finds the last gap at or before `gap` whose level is at most `limit`.
 pub fn Tree.previous_dip(self, gap: Int, limit: Int) -> Int? {
+  proved require can_shift(limit, @size)
   claim if result is some(found) {
     0 <= found <= min(gap, @size) and level_at(@items(), found) <= limit
   }
@@ -290,6 +295,9 @@ pub spec fn Tree.items(self) -> [Endpoint<P>] {
 spec fn Node.items(self) -> [Endpoint<P>] { @left.items() + [@endpoint] + @right.items() }
 
 spec fn Node.height_difference(self) -> Int { (@left.height - @right.height).abs() }
+
+// A search moves its limit by up to 1 for each endpoint that it passes, which mustn't overflow.
+spec fn can_shift(limit: Int, size: Int) -> Bool { limit.abs() + size <= Int.max_value() }
 
 pub spec fn is_ordered<P: Ordered + Owned>(items: [Endpoint<P>]) -> Bool {
   every j in 0..items.size {
