@@ -6,7 +6,8 @@
 //     day.add("review", 915, 1000)
 //     day.cluster_of("review")  // From 900 to 1000, with a depth of 2 and a size of 2.
 //
-// In the costs below, n is the number of spans in the map.
+// In the costs below, n is the number of spans in the map. rules.stet defines the words that the
+// claims use, and tree.stet explains gaps and levels.
 
 pub module
 
@@ -45,6 +46,7 @@ pub type SpanMap<K: Key + Copy + Owned, P: Ordered + Copy + Owned> {
   endpoints: Tree<P>,
   next_serial: Size,
 }
+  // The tree holds just the spans' endpoints, and each span's serial number leads back to its key.
   claim is_index_of(@endpoints.items(), @entries.values())
   claim every key, entry in @entries {
     entry.serial < @next_serial and @keys_by_serial.get(entry.serial) == key
@@ -143,13 +145,9 @@ pub fn SpanMap.cluster_of(self, key: K) -> Cluster<P>? {
   }
 
   entry = try @entries.get(key)
-  proof span_is_open(
-    @endpoints.items(),
-    @entries.values(),
-    entry,
-    @endpoints.count_before(entry.closing()),
-  )
-  (first, last) = @run_around(@endpoints.count_before(entry.closing()))
+  closing = @endpoints.count_before(entry.closing())
+  proof span_is_open(@endpoints.items(), @entries.values(), entry, closing)
+  (first, last) = @run_around(closing)
   proof run_holds_span(@endpoints.items(), @entries.values(), first, last, entry)
   @cluster_between(first, last)
 }
@@ -174,7 +172,6 @@ pub fn SpanMap.clusters(self) -> List<Cluster<P>> {
   claim are_clusters_in_order(@entries.values(), result)
   claim every entry in @entries.values() { is_in_one(entry.span, result) }
 
-  proof levels_are_depths(@endpoints.items(), @entries.values())
   proof has_both_ends(@endpoints.items(), @entries.values())
   @clusters_between(0, @endpoints.size)
 }
@@ -220,7 +217,6 @@ pub fn SpanMap.keys_starting_in(self, window: Span<P>) -> List<K> {
   (first, last) = (@gap_before_starts(window.start), @gap_before_starts(window.end))
   @endpoints.collect_starts(first, last, edit serials)
   proof serials_name_starts(self, window, first, last, serials)
-  prove every serial in serials { @keys_by_serial.has(serial) }
   serials.map(serial => @keys_by_serial.get(serial) else panic("each endpoint has a key"))
 }
 
@@ -242,25 +238,16 @@ pub fn SpanMap.preview_removal(self, key: K) -> List<Cluster<P>>? {
   opened = @endpoints.count_before(entry.opening()) + 1
   closing = @endpoints.count_before(entry.closing())
   spec items = @endpoints.items()
-  spec others = without(@entries.values(), entry)
-  proof span_is_placed(items, @entries.values(), entry, opened, closing)
+  spec entries = @entries.values()
+  spec others = without(entries, entry)
+  proof span_is_placed(items, entries, entry, opened, closing)
   (first, last) = @run_around(closing)
 
   // If one of the span's own endpoints is at the cluster's edge, that edge would move in.
   var from = if opened == first + 1 { opened } else { first }, pieces = List<Cluster<P>>()
   end = if closing == last - 1 { closing } else { last }
   spec begin = from
-  proof others_start_inside(
-    items,
-    @entries.values(),
-    entry,
-    opened,
-    closing,
-    first,
-    last,
-    from,
-    end,
-  )
+  proof others_start_inside(items, entries, entry, opened, closing, first, last, from, end)
   while from < end {
     invariant begin <= from <= end
     invariant from == end
@@ -283,10 +270,9 @@ pub fn SpanMap.preview_removal(self, key: K) -> List<Cluster<P>>? {
     // The cluster would break at each gap where this span is the only one that's open.
     dip = @endpoints.next_dip(max(from + 1, opened), 1) else panic("the cluster ends at level 0")
     to = if dip <= closing { dip } else { end }
-    prove is_piece(items, opened, closing, from, to)
     piece = @piece_between(from, to, opened, closing)
-    proof piece_is_cluster(items, @entries.values(), entry, opened, closing, from, to, piece)
-    proof has_both_ends(items, @entries.values())
+    proof piece_is_cluster(items, entries, entry, opened, closing, from, to, piece)
+    proof has_both_ends(items, entries)
     pieces.push(piece)
     from = to
   }

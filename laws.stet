@@ -16,6 +16,8 @@ pub proof fn clusters_are_chains<K: Key + Copy + Owned, P: Ordered + Copy + Owne
       and map.cluster_of(a) is some(one)
       and map.cluster_of(b) is some(other) {
     cluster_is_connected(map.entries.values(), one, from, to)
+
+    // If both clusters hold `to`, they overlap, and so are the same one.
     clusters_are_disjoint(map.entries.values(), one, other)
   }
 }
@@ -29,6 +31,4 @@ pub proof fn touching_is_not_enough<K: Key + Copy + Owned, P: Ordered + Copy + O
   claim if map.get(a) is some(left) and map.get(b) is some(right) and left.end == right.start {
     map.cluster_of(a) != map.cluster_of(b) or is_bridged(map.entries.values(), left.end)
   }
-
-  if map.cluster_of(a) is some(cluster) { unfold is_cluster(map.entries.values(), cluster) }
 }

@@ -123,7 +123,6 @@ pub fn Tree.level(self, gap: Int) -> Int {
   require 0 <= gap <= @size
   claim result == level_at(@items(), gap)
 
-  proof totals_are_right(self)
   proof levels_split(self)
   node = @root else return 0
   if gap < node.right_gap() { return node.left.level(gap) }

@@ -9,11 +9,8 @@ proof fn clusters_are_disjoint<P: Ordered + Copy + Owned>(
   require is_cluster(entries, a), is_cluster(entries, b)
   claim a == b or not overlap(a.extent, b.extent)
 
-  unfold is_cluster(entries, a)
-  unfold is_cluster(entries, b)
   prove not is_bridged(entries, a.extent.start) and not is_bridged(entries, a.extent.end)
   prove not is_bridged(entries, b.extent.start) and not is_bridged(entries, b.extent.end)
-  prove a.extent == b.extent or not overlap(a.extent, b.extent)
 }
 
 proof fn cluster_is_connected<P: Ordered + Copy + Owned>(

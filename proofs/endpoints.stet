@@ -65,14 +65,11 @@ proof fn level_is_sum<P: Ordered + Copy + Owned>(items: [Endpoint<P>], gap: Int)
   require is_ordered(items), 0 <= gap <= items.size
   claim level_at(items, gap) == items.sum(item => change_before(items, item, gap))
 
-  unfold level_at(items, gap)
   sum_same(
     items[..gap],
     item => change_before(items, item, gap),
     item => if item.is_start { 1 } else { -1 },
   )
-  sum_same(items[gap..], item => change_before(items, item, gap), _ => 0)
-  sum_join(items[..gap], items[gap..], item => change_before(items, item, gap))
 }
 
 spec fn change_before<P: Ordered + Copy + Owned>(
@@ -91,9 +88,6 @@ proof fn has_both_ends<P: Ordered + Copy + Owned>(items: [Endpoint<P>], entries:
   claim every item in items {
     any entry in entries { item == entry.opening() or item == entry.closing() }
   }
-
-  is_reordering(items, entries)
-  permutation_has_same_items(items, endpoints_of(entries))
 }
 
 proof fn level_counts_spans<P: Ordered + Copy + Owned>(
@@ -106,6 +100,8 @@ proof fn level_counts_spans<P: Ordered + Copy + Owned>(
 
   level_is_sum(items, gap)
   is_reordering(items, entries)
+
+  // Added up a span at a time, a start and an end cancel unless the gap lies between them.
   permutation_sum(items, endpoints_of(entries), item => change_before(items, item, gap))
 }
 
@@ -121,7 +117,6 @@ proof fn level_is_depth<P: Ordered + Copy + Owned>(
 
   level_counts_spans(items, entries, gap)
   has_both_ends(items, entries)
-  count_same(entries, entry => is_open_in(items, entry, gap), entry => covers(entry.span, point))
 }
 
 // A serial number belongs to one key, and one that hasn't been given out isn't in the tree.

@@ -84,18 +84,11 @@ proof fn span_is_placed<P: Ordered + Copy + Owned>(
     is_gap_for(items, entry.closing(), closing)
   claim is_placed(items, entry, opened, closing)
   claim every gap in opened..=closing { level_at(items, gap) > 0 } by {
-    has_both_ends(items, entries)
     open_spans(items, entries, gap)
-    prove is_open_in(items, entry, gap)
   }
 
   claim level_at(items, opened) == level_at(items, opened - 1) + 1
   claim level_at(items, closing) == level_at(items, closing + 1) + 1
-
-  has_both_ends(items, entries)
-  prove is_placed(items, entry, opened, closing)
-  level_steps(items, opened - 1)
-  level_steps(items, closing)
 }
 
 proof fn counts_others<P: Ordered + Copy + Owned>(
@@ -120,19 +113,7 @@ proof fn rest_is_indexed<P: Ordered + Copy + Owned>(
   spec rest = items_without(items, opened, closing)
   claim is_index_of(rest, without(entries, entry))
 
-  has_no_repeats(items)
-  prove is_ordered(rest)
-  prove items
-    == items[..opened - 1]
-      + [entry.opening()]
-      + items[opened..closing]
-      + [entry.closing()]
-      + items[closing + 1..]
-  counts_others(entries, entry, entry.opening())
   prove entries.count_of(entry) == 1
-  prove every endpoint: Endpoint<P> {
-    rest.count_of(endpoint) == items.count_of(endpoint) - Int(entry.has(endpoint))
-  }
 
   prove every endpoint: Endpoint<P> {
     rest.count_of(endpoint) == without(entries, entry).count(each => each.has(endpoint))
@@ -156,16 +137,7 @@ proof fn level_is_lowered<P: Ordered + Copy + Owned>(
 
   decreases gap
 
-  if gap == 0 {
-    unfold level_at(rest, 0)
-    unfold level_at(items, 0)
-  } else {
-    level_is_lowered(items, entry, opened, closing, gap - 1)
-    level_steps(items, gap - 1)
-    if gap != opened and gap != closing + 1 {
-      level_steps(rest, gap_without(opened, closing, gap - 1))
-    }
-  }
+  if gap > 0 { level_is_lowered(items, entry, opened, closing, gap - 1) }
 }
 
 proof fn piece_is_run<P: Ordered + Copy + Owned>(
@@ -184,8 +156,6 @@ proof fn piece_is_run<P: Ordered + Copy + Owned>(
   claim is_run(rest, from, to)
   claim rest[from] == items[first] and rest[to - 1] == items[last - 1]
 
-  level_is_lowered(items, entry, opened, closing, first)
-  level_is_lowered(items, entry, opened, closing, last)
   prove every gap in from + 1..to { level_at(rest, gap) > 0 } by {
     level_is_lowered(items, entry, opened, closing, gap + Int(gap >= opened) + Int(gap >= closing))
   }
@@ -210,15 +180,12 @@ proof fn piece_has_peak<P: Ordered + Copy + Owned>(
 
   prove every gap in from..=to { level_at(rest, gap) <= peak } by {
     level_is_lowered(items, entry, opened, closing, gap + Int(gap >= opened) + Int(gap >= closing))
-    level_is_lowered(items, entry, opened, closing, first)
   }
 
   prove every gap in first..=last {
     if level_without(items, opened, closing, gap) == peak {
       any other in from..=to { level_at(rest, other) == peak }
     }
-  } by {
-    level_is_lowered(items, entry, opened, closing, gap)
   }
 }
 
@@ -249,11 +216,6 @@ proof fn piece_is_cluster<P: Ordered + Copy + Owned>(
   piece_is_run(items, entry, opened, closing, first, last)
   piece_has_peak(items, entry, opened, closing, first, last, piece.depth)
   run_is_cluster(rest, others, from, to, piece)
-  prove every other in others {
-    if is_in_run(items, other.opening(), first, last) { is_within(other.span, piece.extent) }
-  } by {
-    run_holds_span(rest, others, from, to, other)
-  }
 }
 
 spec fn describes_piece<P: Ordered + Copy + Owned>(
@@ -296,7 +258,6 @@ proof fn others_start_inside<P: Ordered + Copy + Owned>(
     }
   } by {
     run_holds_span(items, entries, first, last, other)
-    has_both_ends(items, entries)
     rest_is_indexed(items, entries, entry, opened, closing)
     has_both_ends(items_without(items, opened, closing), without(entries, entry))
     prove other.opening() != entry.opening()

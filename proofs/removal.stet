@@ -10,12 +10,7 @@ proof fn order_is_ignored<P: Ordered + Copy + Owned>(
   claim is_cluster(b, cluster)
 
   unfold is_cluster(a, cluster)
-  unfold is_cluster(b, cluster)
-  permutation_has_same_items(a, b)
   prove every point: P { open_at(a, point) == open_at(b, point) }
-  prove every point: P { is_bridged(a, point) == is_bridged(b, point) }
-  prove is_extent(b, cluster.extent)
-  prove is_depth(b, cluster.extent, cluster.depth)
 }
 
 proof fn cluster_is_found<K: Key + Copy + Owned, P: Ordered + Copy + Owned>(
@@ -25,9 +20,6 @@ proof fn cluster_is_found<K: Key + Copy + Owned, P: Ordered + Copy + Owned>(
   require is_cluster(map.entries.values(), cluster)
   claim map.cluster_at(cluster.extent.start) == cluster
 
-  unfold is_cluster(map.entries.values(), cluster)
-  count_range(map.entries.values(), entry => covers(entry.span, cluster.extent.start))
-  prove open_at(map.entries.values(), cluster.extent.start) > 0
   if map.cluster_at(cluster.extent.start) is some(found) {
     clusters_are_disjoint(map.entries.values(), cluster, found)
   }
@@ -52,7 +44,6 @@ proof fn pieces_are_found<K: Key + Copy + Owned, P: Ordered + Copy + Owned>(
       and before.preview_removal(key) is some(pieces)
       and before.cluster_of(key) is not none {
     spec others = without(before.entries.values(), entry)
-    permutation_has_same_items(others, after.entries.values())
     prove every piece in pieces { is_cluster(after.entries.values(), piece) } by {
       order_is_ignored(others, after.entries.values(), piece)
     }

@@ -29,9 +29,6 @@ proof fn level_steps<P: Ordered + Copy + Owned>(items: [Endpoint<P>], index: Int
   require 0 <= index < items.size
   claim level_at(items, index + 1)
     == level_at(items, index) + if items[index].is_start { 1 } else { -1 }
-
-  unfold level_at(items, index + 1)
-  unfold level_at(items, index)
 }
 
 proof fn levels_are_depths<P: Ordered + Copy + Owned>(items: [Endpoint<P>], entries: [Entry<P>]) {
@@ -40,9 +37,6 @@ proof fn levels_are_depths<P: Ordered + Copy + Owned>(items: [Endpoint<P>], entr
   claim every gap in 0..=items.size { level_at(items, gap) >= 0 } by {
     level_counts_spans(items, entries, gap)
   }
-
-  unfold level_at(items, 0)
-  level_counts_spans(items, entries, items.size)
 }
 
 // No span is open in a gap of level 0, and some span is in any other.
@@ -55,7 +49,6 @@ proof fn open_spans<P: Ordered + Copy + Owned>(
   claim (level_at(items, gap) > 0) == any entry in entries { is_open_in(items, entry, gap) }
 
   level_counts_spans(items, entries, gap)
-  count_range(entries, entry => is_open_in(items, entry, gap))
 }
 
 proof fn run_has_edges<P: Ordered + Copy + Owned>(
@@ -71,8 +64,6 @@ proof fn run_has_edges<P: Ordered + Copy + Owned>(
 
   level_steps(items, first)
   level_steps(items, last - 1)
-  prove first + 1 < last
-  prove items[first] < items[last - 1]
 }
 
 // Each span has both of its endpoints in a run, or else lies clear of it.
@@ -91,12 +82,8 @@ proof fn run_holds_span<P: Ordered + Copy + Owned>(
   claim is_within(entry.span, extent) == is_in_run(items, entry.closing(), first, last)
 
   has_both_ends(items, entries)
-  run_has_edges(items, entries, first, last)
   open_spans(items, entries, first)
   open_spans(items, entries, last)
-  prove not is_open_in(items, entry, first) and not is_open_in(items, entry, last)
-  prove is_before_gap(items, entry.opening(), last) == (entry.opening() <= items[last - 1])
-  prove is_before_gap(items, entry.closing(), last) == (entry.closing() <= items[last - 1])
 }
 
 spec fn is_in_run<P: Ordered + Copy + Owned>(
@@ -123,12 +110,8 @@ proof fn run_is_bridged<P: Ordered + Copy + Owned>(
 
   spec bound = Endpoint { point, is_start: true, serial: 0 }
   spec gap = gap_for(items, bound)
-  prove first < gap < last
   open_spans(items, entries, gap)
   has_both_ends(items, entries)
-  prove every entry in entries {
-    if is_open_in(items, entry, gap) { entry.opening() < bound and not entry.closing() < bound }
-  }
 }
 
 proof fn run_has_extent<P: Ordered + Copy + Owned>(
@@ -143,9 +126,6 @@ proof fn run_has_extent<P: Ordered + Copy + Owned>(
   claim is_extent(entries, extent)
 
   run_has_edges(items, entries, first, last)
-  has_both_ends(items, entries)
-  prove any entry in entries { entry.span.start == extent.start }
-  prove any entry in entries { entry.span.end == extent.end }
   prove every point: P {
     if extent.start < point < extent.end { is_bridged(entries, point) }
   } by {
@@ -174,16 +154,15 @@ proof fn peak_is_reached<P: Ordered + Copy + Owned>(
     covers(extent_of(items, first, last), point) and open_at(entries, point) == level_at(items, gap)
   }
 
-  level_steps(items, first)
-  prove level_at(items, first + 1) > 0
   prove first < gap < last
+
   level_steps(items, gap - 1)
   level_steps(items, gap)
   spec point = items[gap - 1].point
+
+  // The level rises into the peak and falls out of it, and a start never precedes an end it ties.
   prove items[gap - 1].is_start and not items[gap].is_start and point < items[gap].point
-  has_both_ends(items, entries)
   level_is_depth(items, entries, point, gap)
-  prove covers(extent_of(items, first, last), point)
 }
 
 proof fn run_has_depth<P: Ordered + Copy + Owned>(
@@ -208,13 +187,11 @@ proof fn run_has_depth<P: Ordered + Copy + Owned>(
     peak_is_reached(items, entries, first, last, gap)
   }
 
-  prove any point: P { covers(extent, point) and open_at(entries, point) == depth }
   prove every point: P {
     if covers(extent, point) { open_at(entries, point) <= depth }
   } by {
     spec gap = gap_for(items, Endpoint { point, is_start: true, serial: Int.max_value() })
     level_is_depth(items, entries, point, gap)
-    prove first <= gap <= last
   }
 }
 
@@ -222,9 +199,7 @@ proof fn counts_run<P: Ordered + Copy + Owned>(items: [Endpoint<P>], first: Int,
   require is_ordered(items), 0 <= first < last <= items.size
   claim items.sum(item => Int(is_in_run(items, item, first, last))) == last - first
 
-  sum_same(items[..first], item => Int(is_in_run(items, item, first, last)), _ => 0)
   sum_same(items[first..last], item => Int(is_in_run(items, item, first, last)), _ => 1)
-  sum_same(items[last..], item => Int(is_in_run(items, item, first, last)), _ => 0)
 }
 
 proof fn run_has_size<P: Ordered + Copy + Owned>(
@@ -240,6 +215,8 @@ proof fn run_has_size<P: Ordered + Copy + Owned>(
 
   counts_run(items, first, last)
   is_reordering(items, entries)
+
+  // Count the run's endpoints again, this time a span at a time.
   permutation_sum(items, endpoints_of(entries), item => Int(is_in_run(items, item, first, last)))
   prove every entry in entries {
     is_within(entry.span, extent) == is_in_run(items, entry.opening(), first, last)
@@ -265,7 +242,6 @@ proof fn run_is_cluster<P: Ordered + Copy + Owned>(
   run_has_extent(items, entries, first, last)
   run_has_depth(items, entries, first, last, cluster.depth)
   run_has_size(items, entries, first, last)
-  unfold is_cluster(entries, cluster)
 }
 
 // A span is open in the gap just before its end.
@@ -278,10 +254,7 @@ proof fn span_is_open<P: Ordered + Copy + Owned>(
   require is_index_of(items, entries), entries.has(entry), is_gap_for(items, entry.closing(), gap)
   claim gap < items.size and items[gap] == entry.closing() and level_at(items, gap) > 0
 
-  has_both_ends(items, entries)
-  prove gap < items.size and items[gap] == entry.closing()
   open_spans(items, entries, gap)
-  prove is_open_in(items, entry, gap)
 }
 
 // A span that starts at or before the end of a run either lies in it, or starts before it.
@@ -339,7 +312,5 @@ proof fn window_holds_starts<P: Ordered + Copy + Owned>(
   } by {
     has_both_ends(items, entries)
     open_spans(items, entries, first)
-    prove not is_open_in(items, entry, first)
-    prove not is_before_gap(items, entry.closing(), first)
   }
 }

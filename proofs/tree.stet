@@ -1,7 +1,8 @@
+// Why the totals in a tree are those of the list of its endpoints.
 part of tree
 
 // The levels of a list that's joined from two others, around one more endpoint.
-pub proof fn levels_of_join<P: Ordered + Owned>(
+proof fn levels_of_join<P: Ordered + Owned>(
   left: [Endpoint<P>],
   middle: Endpoint<P>,
   right: [Endpoint<P>],
@@ -14,13 +15,6 @@ pub proof fn levels_of_join<P: Ordered + Owned>(
     } else {
       level_at(left, left.size) + middle.level_change() + level_at(right, gap - left.size - 1)
     }
-
-  unfold level_at(left + [middle] + right, gap)
-  if gap <= left.size {
-    prove (left + [middle] + right)[..gap] == left[..gap]
-  } else {
-    prove (left + [middle] + right)[..gap] == left + [middle] + right[..gap - left.size - 1]
-  }
 }
 
 proof fn last_level_is_right<P: Ordered + Owned>(tree: Tree<P>) {
@@ -29,7 +23,6 @@ proof fn last_level_is_right<P: Ordered + Owned>(tree: Tree<P>) {
   if tree.root is some(node) {
     last_level_is_right(node.left)
     last_level_is_right(node.right)
-    levels_of_join(node.left.items(), node.endpoint, node.right.items(), tree.size)
   }
 }
 
@@ -59,11 +52,6 @@ proof fn levels_split<P: Ordered + Owned>(tree: Tree<P>) {
     last_level_is_right(node.left)
     spec left = node.left.items()
     spec right = node.right.items()
-    prove every gap in 0..=node.left.size {
-      level_at(tree.items(), gap) == level_at(left, gap)
-    } by {
-      levels_of_join(left, node.endpoint, right, gap)
-    }
 
     prove every gap in node.left.size + 1..=tree.size {
       level_at(tree.items(), gap) == node.right_level() + level_at(right, gap - node.left.size - 1)
