@@ -9,6 +9,9 @@
 // In the costs below, n is the number of spans in the map. rules.stet defines the words that the
 // claims use, and tree.stet explains gaps and levels.
 
+// A user's build has to prove any `proved require` in a package again for its own types, which
+// can't be done for float points. So the helpers here use plain `require` and conditional claims.
+
 pub module
 
 part rules, laws, proofs/endpoints, proofs/runs, proofs/chains, proofs/preview, proofs/removal
@@ -83,6 +86,7 @@ pub fn SpanMap.add(edit self, take key: K, take start: P, take end: P) fails Ref
 
   if @entries.has(key) { fail :duplicate_key }
   if not is_span(start, end) { fail :invalid_span }
+  proof serials_are_unique(self, key)
   entry = Entry { span: Span { start, end }, serial: @next_serial }
   @next_serial += 1
   add_endpoints(edit @endpoints, entry)
@@ -101,8 +105,10 @@ pub fn SpanMap.resize(edit self, key: K, take start: P, take end: P) fails Refus
   proof has_no_repeats(@endpoints.items())
   edit entry = @entries.get(key) else fail :unknown_key
   if not is_span(start, end) { fail :invalid_span }
+  prove @endpoints.items().has(entry.opening()) and @endpoints.items().has(entry.closing())
   remove_endpoints(edit @endpoints, entry)
   entry.span = Span { start, end }
+  prove not @endpoints.items().has(entry.opening()) and not @endpoints.items().has(entry.closing())
   add_endpoints(edit @endpoints, entry)
 }
 
@@ -282,9 +288,10 @@ pub fn SpanMap.preview_removal(self, key: K) -> List<Cluster<P>>? {
 
 // What a run would be as a cluster, without the span that's open from `opened` to `closing`.
 fn SpanMap.piece_between(self, first: Int, last: Int, opened: Int, closing: Int) -> Cluster<P> {
-  proved require 0 < opened <= closing < @endpoints.size
-  proved require is_piece(@endpoints.items(), opened, closing, first, last)
-  claim describes_piece(@endpoints.items(), opened, closing, first, last, result)
+  require 0 < opened <= closing < @endpoints.size
+  claim if is_piece(@endpoints.items(), opened, closing, first, last) {
+    describes_piece(@endpoints.items(), opened, closing, first, last, result)
+  }
 
   var depth = @endpoints.peak(max(first, opened), min(last, closing)) - 1
   var endpoint_count = last - first
@@ -305,7 +312,7 @@ fn SpanMap.piece_between(self, first: Int, last: Int, opened: Int, closing: Int)
 // on each side of `gap`, which are both `gap` itself if no span is open there.
 fn SpanMap.run_around(self, gap: Int) -> (Int, Int) {
   spec items = @endpoints.items()
-  proved require 0 <= gap <= items.size
+  require 0 <= gap <= @endpoints.size
   claim if level_at(items, gap) == 0 {
     result == (gap, gap)
   } else {
@@ -322,7 +329,7 @@ fn SpanMap.run_around(self, gap: Int) -> (Int, Int) {
 fn SpanMap.clusters_between(self, first: Int, last: Int) -> List<Cluster<P>> {
   spec items = @endpoints.items()
   spec entries = @entries.values()
-  proved require 0 <= first <= items.size, 0 <= last <= items.size, level_at(items, first) == 0
+  require 0 <= first <= @endpoints.size, 0 <= last <= @endpoints.size, @endpoints.level(first) == 0
   claim are_clusters_in_order(entries, result)
   claim every cluster in result { ends_after(items, cluster, first) }
   claim every cluster in result {
@@ -364,9 +371,9 @@ fn SpanMap.clusters_between(self, first: Int, last: Int) -> List<Cluster<P>> {
 }
 
 fn SpanMap.cluster_between(self, first: Int, last: Int) -> Cluster<P> {
-  proved require is_run(@endpoints.items(), first, last)
+  require 0 <= first < last <= @endpoints.size
   claim result.extent == extent_of(@endpoints.items(), first, last)
-  claim is_cluster(@entries.values(), result) by {
+  claim if is_run(@endpoints.items(), first, last) { is_cluster(@entries.values(), result) } by {
     run_is_cluster(@endpoints.items(), @entries.values(), first, last, result)
   }
 
@@ -393,10 +400,12 @@ fn SpanMap.gap_before_starts(self, point: P) -> Int {
 
 fn add_endpoints<P: Ordered + Copy + Owned>(edit endpoints: Tree<P>, entry: Entry<P>) {
   spec before = (old endpoints).items()
-  proved require is_ordered(before),
-    not before.has(entry.opening()),
-    not before.has(entry.closing())
-  claim is_ordered(endpoints.items())
+  claim if is_ordered(before)
+      and not before.has(entry.opening())
+      and not before.has(entry.closing()) {
+    is_ordered(endpoints.items())
+  }
+
   claim every other: Endpoint<P> {
     endpoints.items().count_of(other) == before.count_of(other) + Int(entry.has(other))
   }
@@ -407,10 +416,10 @@ fn add_endpoints<P: Ordered + Copy + Owned>(edit endpoints: Tree<P>, entry: Entr
 
 fn remove_endpoints<P: Ordered + Copy + Owned>(edit endpoints: Tree<P>, entry: Entry<P>) {
   spec before = (old endpoints).items()
-  proved require is_ordered(before), before.has(entry.opening()), before.has(entry.closing())
-  claim is_ordered(endpoints.items())
-  claim every other: Endpoint<P> {
-    endpoints.items().count_of(other) == before.count_of(other) - Int(entry.has(other))
+  claim if is_ordered(before) and before.has(entry.opening()) and before.has(entry.closing()) {
+    is_ordered(endpoints.items()) and every other: Endpoint<P> {
+      endpoints.items().count_of(other) == before.count_of(other) - Int(entry.has(other))
+    }
   }
 
   _ = endpoints.remove(endpoints.count_before(entry.opening()))

@@ -56,6 +56,8 @@ fn Node.right_gap(self) -> Int { @left.size + 1 }
 // The level of that gap.
 fn Node.right_level(self) -> Int { @left.last_level + @endpoint.level_change() }
 
+fn Node.height_difference(self) -> Int { (@left.height - @right.height).abs() }
+
 pub fn Tree.empty() -> Tree<P> {
   claim result.items().is_empty()
 
@@ -64,7 +66,7 @@ pub fn Tree.empty() -> Tree<P> {
 
 // Makes a tree from a node whose two sides differ in height by at most 1.
 fn Tree.of(take node: Box<Node<P>>) -> Tree<P> {
-  proved require node.height_difference() <= 1
+  require node.height_difference() <= 1
   claim result.items() == (old node).items()
 
   Tree {
@@ -147,7 +149,7 @@ pub fn Tree.peak(self, first: Int, last: Int) -> Int {
 // Finds the first gap at or after `gap` whose level is at most `limit`.
 pub fn Tree.next_dip(self, gap: Int, limit: Int) -> Int? {
   require gap >= 0
-  proved require can_shift(limit, @size)
+  require can_shift(limit, @size)
   claim if result is some(found) { gap <= found <= @size and level_at(@items(), found) <= limit }
   claim every other in gap..(result else @size + 1) { level_at(@items(), other) > limit }
 
@@ -162,7 +164,7 @@ pub fn Tree.next_dip(self, gap: Int, limit: Int) -> Int? {
 
 // Finds the last gap at or before `gap` whose level is at most `limit`.
 pub fn Tree.previous_dip(self, gap: Int, limit: Int) -> Int? {
-  proved require can_shift(limit, @size)
+  require can_shift(limit, @size)
   claim if result is some(found) {
     0 <= found <= min(gap, @size) and level_at(@items(), found) <= limit
   }
@@ -179,6 +181,11 @@ pub fn Tree.previous_dip(self, gap: Int, limit: Int) -> Int? {
   }
 
   node.left.previous_dip(gap, limit)
+}
+
+// A search moves its limit by up to 1 for each endpoint that it passes, which mustn't overflow.
+fn can_shift(limit: Int, size: Size) -> Bool {
+  size - Int.max_value() <= limit <= Int.max_value() - size
 }
 
 pub fn Tree.insert(edit self, take endpoint: Endpoint<P>) {
@@ -233,7 +240,7 @@ fn Tree.take_root(edit self) -> Box<Node<P>>? { @take_all().root }
 // Makes a tree from a node whose two sides differ in height by at most 2.
 fn rebalanced<P: Ordered + Owned>(take node: Box<Node<P>>) -> Tree<P> {
   spec taller = max((old node).left.height, (old node).right.height)
-  proved require node.height_difference() <= 2
+  require node.height_difference() <= 2
   claim result.items() == (old node).items()
   claim taller <= result.height <= taller + 1
   claim if (old node).height_difference() <= 1 { result.height == taller + 1 }
@@ -292,11 +299,6 @@ pub spec fn Tree.items(self) -> [Endpoint<P>] {
 }
 
 spec fn Node.items(self) -> [Endpoint<P>] { @left.items() + [@endpoint] + @right.items() }
-
-spec fn Node.height_difference(self) -> Int { (@left.height - @right.height).abs() }
-
-// A search moves its limit by up to 1 for each endpoint that it passes, which mustn't overflow.
-spec fn can_shift(limit: Int, size: Int) -> Bool { limit.abs() + size <= Int.max_value() }
 
 pub spec fn is_ordered<P: Ordered + Owned>(items: [Endpoint<P>]) -> Bool {
   every j in 0..items.size {
