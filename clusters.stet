@@ -255,6 +255,7 @@ pub fn SpanMap.preview_removal(self, key: K) -> List<Cluster<P>>? {
   spec begin = from
   proof others_start_inside(items, entries, entry, opened, closing, first, last, from, end)
   while from < end {
+    decreases end - from
     invariant begin <= from <= end
     invariant from == end
       or (from < closing
@@ -344,6 +345,7 @@ fn SpanMap.clusters_between(self, first: Int, last: Int) -> List<Cluster<P>> {
 
   var from = first, clusters = List<Cluster<P>>()
   while from < last {
+    decreases last - from
     invariant first <= from <= items.size and level_at(items, from) == 0
     invariant are_clusters_in_order(entries, clusters)
     invariant every cluster in clusters { ends_after(items, cluster, first) }
