@@ -261,6 +261,8 @@ pub fn SpanMap.preview_removal(self, key: K) -> List<Cluster<P>>? {
       or (from < closing
         and from != opened - 1
         and level_without(items, opened, closing, from) == 0)
+
+    // The pieces so far are real clusters, and hold each other span that starts before `from`.
     invariant are_clusters_in_order(others, pieces)
     invariant every piece in pieces {
       begin < from

@@ -113,12 +113,8 @@ proof fn rest_is_indexed<P: Ordered + Copy + Owned>(
   spec rest = items_without(items, opened, closing)
   claim is_index_of(rest, without(entries, entry))
 
-  prove entries.count_of(entry) == 1
-
   prove every endpoint: Endpoint<P> {
     rest.count_of(endpoint) == without(entries, entry).count(each => each.has(endpoint))
-  } by {
-    counts_others(entries, entry, endpoint)
   }
 }
 
@@ -260,6 +256,5 @@ proof fn others_start_inside<P: Ordered + Copy + Owned>(
     run_holds_span(items, entries, first, last, other)
     rest_is_indexed(items, entries, entry, opened, closing)
     has_both_ends(items_without(items, opened, closing), without(entries, entry))
-    prove other.opening() != entry.opening()
   }
 }

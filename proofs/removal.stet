@@ -9,7 +9,6 @@ proof fn order_is_ignored<P: Ordered + Copy + Owned>(
   require is_permutation(a, b), is_cluster(a, cluster)
   claim is_cluster(b, cluster)
 
-  unfold is_cluster(a, cluster)
   prove every point: P { open_at(a, point) == open_at(b, point) }
 }
 

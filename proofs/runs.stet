@@ -154,8 +154,6 @@ proof fn peak_is_reached<P: Ordered + Copy + Owned>(
     covers(extent_of(items, first, last), point) and open_at(entries, point) == level_at(items, gap)
   }
 
-  prove first < gap < last
-
   level_steps(items, gap - 1)
   level_steps(items, gap)
   spec point = items[gap - 1].point
@@ -198,8 +196,6 @@ proof fn run_has_depth<P: Ordered + Copy + Owned>(
 proof fn counts_run<P: Ordered + Copy + Owned>(items: [Endpoint<P>], first: Int, last: Int) {
   require is_ordered(items), 0 <= first < last <= items.size
   claim items.sum(item => Int(is_in_run(items, item, first, last))) == last - first
-
-  sum_same(items[first..last], item => Int(is_in_run(items, item, first, last)), _ => 1)
 }
 
 proof fn run_has_size<P: Ordered + Copy + Owned>(
