@@ -15,3 +15,13 @@
    changes nothing.
 6. The tree stays balanced, in whatever order the spans come, so finding a cluster never means
    walking through its spans.
+
+## Other rules
+- A point that isn't equal to itself, such as a NaN, can't start or end a span, and no span is open
+  at one. 0.0 and -0.0 are the same point.
+- A window that's empty, backward or has a NaN holds no clusters and no keys.
+- `clusters_in` doesn't clip clusters to the window, and leaves out those that only touch it.
+- Keys whose spans start together are listed in the order that they were added. A resize keeps a
+  key's place in that order.
+- If both the key and the span of a change are wrong, the refusal names the key.
+- Different keys may have the same span, and each counts toward the depth.

@@ -1,2 +1,80 @@
 # clusters
-A keyed collection of spans that keeps track of the clusters formed by chains of overlap.
+A keyed collection of spans, for calendars, log viewers and sequence browsers. Spans that overlap,
+directly or through others, form a *cluster*. As you add, resize and remove spans, you can ask for
+any cluster's extent and deepest pile-up, and see how removing a span would split it.
+
+Add it to a Stet project with `stet add PATH/TO/THIS/FOLDER local/clusters`.
+
+```stet
+import local/clusters { SpanMap }
+
+fn main() {
+  var day = SpanMap<Text, Int>.new()
+  day.add("standup", 900, 930)
+  day.add("workshop", 915, 1130)
+  day.add("review", 1100, 1200)
+  day.add("lunch", 1200, 1300)  // This only touches the review, so it stays apart.
+
+  if day.cluster_of("standup") is some(cluster) {
+    names = day.keys_starting_in(cluster.extent).join(", ")
+    Console.print("{cluster.extent.start} to {cluster.extent.end}, {cluster.depth} deep: {names}")
+  }
+
+  if day.preview_removal("workshop") is some(pieces) {
+    for piece in pieces { Console.print("would leave {piece.extent.start} to {piece.extent.end}") }
+  }
+}
+```
+```text
+900 to 1200, 2 deep: standup, workshop, review
+would leave 900 to 930
+would leave 1100 to 1200
+```
+demo/main.stet is a longer example, which `stet run demo/main.stet` builds and runs.
+
+## Calls
+In a `SpanMap<K, P>`, a key is anything that can be copied and be a Map's key. A point is anything
+that can be copied and has `<`, such as an Int, a float, a Moment, a Text or a
+`(chromosome, position)` tuple. A `Span` includes its `start` and not its `end`. A `Cluster` has an
+`extent`, which is a Span, a `depth`, which is the most spans open at one point, and a `size`, which
+is its number of spans.
+
+| Call | What it does |
+|-|-|
+| `add(key, start, end)` | Adds a span. It fails with `:duplicate_key`, or with `:invalid_span` unless `start < end`. |
+| `resize(key, start, end)` | Moves either end, or both. It fails with `:unknown_key` or `:invalid_span`. |
+| `remove(key)` | Removes a span and returns it, or returns none. |
+| `get(key)`, `size()` | A key's span or none, and the number of spans. |
+| `cluster_of(key)`, `cluster_at(point)` | The cluster there, or none. |
+| `depth_at(point)` | The number of spans that are open there. |
+| `preview_removal(key)` | The clusters that removing the span would leave of its own, in order. The list is empty if the span is alone, and the result is none for an unknown key. |
+| `clusters()`, `clusters_in(window)` | All the clusters, or those that overlap a Span, in order. |
+| `keys_starting_in(window)` | The keys of the spans that start in a Span, by their starts. For a cluster's extent, those are its members. A previewed span is still in the map, so it's listed too. |
+
+The endpoints are kept in a balanced tree that knows how many spans are open between them, so a
+call takes O(log n) time however large the cluster is. One that returns a list takes that for each
+cluster in it, and O(1) for each key. With a million spans at random (test/large.stet), a change or
+a lookup took 2 to 6 microseconds, and the whole run about 400 MB.
+
+## What's proved
+- Two spans share a cluster exactly when a chain of overlaps connects them. Spans that merely touch
+  stay apart, unless another reaches across the point where they meet.
+- A cluster's extent runs from its earliest start to its latest end, its depth is reached at some
+  point and exceeded at none, and its size counts its spans. `depth_at` is exact too.
+- A preview's pieces are just the clusters that the removal then leaves within the old extent.
+- `clusters` and `clusters_in` give just the clusters that they should, in order, and
+  `keys_starting_in` gives just the keys that it should.
+- A change does what it says to its own span, and leaves the others alone. It's refused only for the
+  reasons above, and then changes nothing.
+- The tree stays balanced, and the calls that query it don't panic, given enough stack and memory.
+
+The proofs are checked for Int points, with Int or Text keys. rules.stet has their definitions.
+
+## What's only tested
+- Other types of points and keys, and the handling of NaN.
+- Which failure a refusal gives, and that a change never panics.
+- That `keys_starting_in` lists each key once, and in order.
+- The costs above, which are measured.
+
+The tests compare the package with a plain list that follows chains one overlap at a time, and with
+a sweep over a million spans.
