@@ -230,6 +230,7 @@ pub fn SpanMap.keys_starting_in(self, window: Span<P>) -> List<K> {
 // is empty if the span is alone, and has several if the cluster would split. Returns none if the
 // key has no span. It takes O(log n) time for each piece, however many spans they hold.
 pub fn SpanMap.preview_removal(self, key: K) -> List<Cluster<P>>? {
+  claim terminates
   claim never panics except ["deep recursion"]
   claim (result is none) == (@get(key) is none)
   claim if result is some(pieces)
