@@ -53,8 +53,9 @@ is its number of spans.
 
 The endpoints are kept in a balanced tree that knows how many spans are open between them, so a
 call takes O(log n) time however large the cluster is. One that returns a list takes that for each
-cluster in it, and O(1) for each key. With a million spans at random (test/large.stet), a change or
-a lookup took 2 to 6 microseconds, and the whole run about 400 MB.
+cluster in it. `keys_starting_in` takes O(1) for each member of a cluster, and up to O(log n) for
+each key in a window where far more spans end than start. With a million spans at random
+(test/large.stet), a change or a lookup took 2 to 6 microseconds, and the whole run about 400 MB.
 
 ## What's proved
 - Two spans share a cluster exactly when a chain of overlaps connects them. Spans that merely touch

@@ -209,7 +209,7 @@ pub fn SpanMap.clusters_in(self, window: Span<P>) -> List<Cluster<P>> {
 
 // The keys of the spans that start in a window, in order of their starts, and then of when they
 // were added. For a cluster's extent, those are its members. It takes O(log n) time, and O(1) more
-// for each key.
+// for each key. Where far more spans end in the window than start there, a key can take O(log n).
 pub fn SpanMap.keys_starting_in(self, window: Span<P>) -> List<K> {
   claim never panics except ["deep recursion"]
   claim every key, entry in @entries {

@@ -90,7 +90,11 @@ pub fn Tree.get(self, index: Int) -> read Endpoint<P> {
   node.right.get(index - node.right_gap())
 }
 
-// Appends the serial numbers of the starts that lie between two gaps, in order.
+// Only if every endpoint is an end does the level fall by one for each.
+fn Tree.has_starts(self) -> Bool { @last_level > -@size }
+
+// Appends the serial numbers of the starts that lie between two gaps, in order. It skips each
+// subtree that has none, so it never walks through a long stretch of ends.
 pub fn Tree.collect_starts(self, first: Int, last: Int, edit serials: List<Int>) {
   require first >= 0
   claim every serial: Int {
@@ -100,7 +104,8 @@ pub fn Tree.collect_starts(self, first: Int, last: Int, edit serials: List<Int>)
       })
   }
 
-  if last <= 0 or first >= @size { return }
+  proof has_only_ends(self)
+  if last <= 0 or first >= @size or not @has_starts() { return }
   node = @root else return
   middle = node.right_gap()
   node.left.collect_starts(first, last, edit serials)

@@ -75,3 +75,14 @@ test "levels, peaks and dips are what counting along the list gives" (steps: Lis
     }
   }
 }
+
+test "the starts between two gaps are those that the list has there" (steps: List<Step>) {
+  (tree, model) = after(steps)
+  for last in 0..=model.size {
+    for first in 0..=last {
+      var serials = List<Int>()
+      tree.collect_starts(first, last, edit serials)
+      expect serials == model[first..last].filter(each => each.is_start).map(each => each.serial)
+    }
+  }
+}

@@ -71,3 +71,14 @@ proof fn totals_are_right<P: Ordered + Owned>(tree: Tree<P>) {
     levels_split(tree)
   }
 }
+
+proof fn has_only_ends<P: Ordered + Owned>(tree: Tree<P>) {
+  claim if not tree.has_starts() {
+    every item in tree.items() { not item.is_start }
+  }
+
+  if tree.root is some(node) {
+    has_only_ends(node.left)
+    has_only_ends(node.right)
+  }
+}

@@ -53,6 +53,13 @@ fn scattered() {
     check(map.cluster_of(key) is some(found) and found.extent.end >= second[key].end, "a cluster")
   })
 
+  timed("a cluster's window, at random", expected.size, at => {
+    cluster = expected[at]
+    check(map.clusters_in(cluster.extent) == [cluster], "the clusters in an extent")
+    check(map.keys_starting_in(cluster.extent).size == cluster.size, "the keys in an extent")
+    check(map.depth_at(cluster.extent.start) > 0, "the depth at a cluster's start")
+  })
+
   map.add(count, -1, count * 200)
   timed("preview_removal, into {expected.size} pieces", 1, _ => {
     check(map.preview_removal(count) == expected, "the preview of a span that covers all")
@@ -88,8 +95,31 @@ fn one_pile() {
   })
 }
 
+// All the starts come first, and then all the ends, which a search for keys has to skip.
+fn one_nest() {
+  var map = SpanMap<Int, Int>.new()
+  timed("add, nested", count, key => map.add(key, key, 2 * count - key))
+  ends = Span { start: count, end: 2 * count + 1 }
+  timed("keys_starting_in, among ends", 1000, _ => {
+    check(map.keys_starting_in(ends).is_empty(), "a window of ends")
+  })
+
+  whole = Cluster { extent: Span { start: 0, end: 2 * count }, depth: count, size: count }
+  timed("depth_at and clusters_in, nested", 1000, n => {
+    point = n * 1000
+    check(map.depth_at(point) == point + 1, "a depth in a nest")
+    check(map.clusters_in(Span { start: point, end: point + count }) == [whole], "a nest")
+  })
+
+  for key in 0..1000 { map.add(count + key, count + key * 1000, 2 * count) }
+  timed("keys_starting_in, 1000 among ends", 100, _ => {
+    check(map.keys_starting_in(ends) == List.filled_by(1000, key => count + key), "a few keys")
+  })
+}
+
 fn main() {
   scattered()
   one_chain()
   one_pile()
+  one_nest()
 }
