@@ -15,6 +15,7 @@
    changes nothing.
 6. The tree stays balanced, in whatever order the spans come, so finding a cluster never means
    walking through its spans.
+7. Nothing of a removed span is kept, so a rolling window of spans doesn't grow.
 
 ## Other rules
 - A point that isn't equal to itself, such as a NaN, can't start or end a span, and no span is open

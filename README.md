@@ -65,15 +65,16 @@ each key in a window where far more spans end than start. With a million spans a
 - A preview's pieces are just the clusters that the removal then leaves within the old extent.
 - `clusters` and `clusters_in` give just the clusters that they should, in order, and
   `keys_starting_in` gives just the keys that it should.
-- A change does what it says to its own span, and leaves the others alone. It's refused only for the
-  reasons above, and then changes nothing.
+- A change does what it says to its own span and to `size()`, and leaves the other spans alone. It's
+  refused just when the table says, with that failure, and then changes nothing.
+- The map holds one key and two endpoints for each span that's in it, and none for a removed one.
 - The tree stays balanced, and the calls that query it don't panic, given enough stack and memory.
 
 The proofs are checked for Int points, with Int or Text keys. rules.stet has their definitions.
 
 ## What's only tested
 - Other types of points and keys, and the handling of NaN.
-- Which failure a refusal gives, and that a change never panics.
+- That a change never panics.
 - That `keys_starting_in` lists each key once, and in order.
 - The costs above, which are measured.
 

@@ -54,6 +54,9 @@ pub type SpanMap<K: Key + Copy + Owned, P: Ordered + Copy + Owned> {
   claim every key, entry in @entries {
     entry.serial < @next_serial and @keys_by_serial.get(entry.serial) == key
   }
+  // Nothing is kept for a span that has been removed.
+  claim @keys_by_serial.size == @entries.size and @endpoints.size == 2 * @entries.size
+  claim every serial, _ in @keys_by_serial { serial < @next_serial }
 
 // Spans are numbered as they're added. The tree knows them by that, so keys needn't have an order.
 type Entry<P: Ordered + Copy + Owned> { span: Span<P>, serial: Size }
@@ -79,9 +82,17 @@ pub fn SpanMap.get(self, key: K) -> Span<P>? { (try @entries.get(key)).span }
 
 // Adds a span under a key that isn't in use. It takes O(log n) time.
 pub fn SpanMap.add(edit self, take key: K, take start: P, take end: P) fails Refusal {
-  claim fails == ((old self).get(old key) is not none or not old start < old end)
+  claim if (old self).get(old key) is not none {
+    fails :duplicate_key
+  } else if old start < old end {
+    succeeds
+  } else {
+    fails :invalid_span
+  }
+
   claim if fails { identical(self, old self) }
   claim if succeeds { @get(old key) == Span { start: old start, end: old end } }
+  claim if succeeds { @size() == (old self).size() + 1 }
   claim every other: K { other == old key or @get(other) == (old self).get(other) }
 
   if @entries.has(key) { fail :duplicate_key }
@@ -96,9 +107,17 @@ pub fn SpanMap.add(edit self, take key: K, take start: P, take end: P) fails Ref
 
 // Gives a key's span a new start and end, which may be anywhere. It takes O(log n) time.
 pub fn SpanMap.resize(edit self, key: K, take start: P, take end: P) fails Refusal {
-  claim fails == ((old self).get(key) is none or not old start < old end)
+  claim if (old self).get(key) is none {
+    fails :unknown_key
+  } else if old start < old end {
+    succeeds
+  } else {
+    fails :invalid_span
+  }
+
   claim if fails { identical(self, old self) }
   claim if succeeds { @get(key) == Span { start: old start, end: old end } }
+  claim @size() == (old self).size()
   claim every other: K { other == key or @get(other) == (old self).get(other) }
 
   proof serials_are_unique(self, key)
@@ -115,6 +134,7 @@ pub fn SpanMap.resize(edit self, key: K, take start: P, take end: P) fails Refus
 // Removes a key's span and returns it, or returns none if it has none. It takes O(log n) time.
 pub fn SpanMap.remove(edit self, key: K) -> Span<P>? {
   claim result == (old self).get(key) and @get(key) is none
+  claim if result is none { identical(self, old self) } else { @size() == (old self).size() - 1 }
   claim every other: K { other == key or @get(other) == (old self).get(other) }
 
   // It leaves what its preview showed.
@@ -125,8 +145,10 @@ pub fn SpanMap.remove(edit self, key: K) -> Span<P>? {
   }
 
   spec before = self
+  proof has_both_ends(@endpoints.items(), @entries.values())
   entry = try @entries.swap_remove(key)
   _ = @keys_by_serial.swap_remove(entry.serial)
+  prove @endpoints.items().has(entry.opening()) and @endpoints.items().has(entry.closing())
   remove_endpoints(edit @endpoints, entry)
   proof entry_is_unique(before.endpoints.items(), before.entries.values(), entry)
   proof pieces_are_found(before, self, key)
@@ -415,6 +437,8 @@ fn add_endpoints<P: Ordered + Copy + Owned>(edit endpoints: Tree<P>, entry: Entr
     endpoints.items().count_of(other) == before.count_of(other) + Int(entry.has(other))
   }
 
+  claim endpoints.size == old endpoints.size + 2
+
   endpoints.insert(entry.opening())
   endpoints.insert(entry.closing())
 }
@@ -426,6 +450,8 @@ fn remove_endpoints<P: Ordered + Copy + Owned>(edit endpoints: Tree<P>, entry: E
       endpoints.items().count_of(other) == before.count_of(other) - Int(entry.has(other))
     }
   }
+
+  claim endpoints.size == old endpoints.size - 2
 
   _ = endpoints.remove(endpoints.count_before(entry.opening()))
   _ = endpoints.remove(endpoints.count_before(entry.closing()))
