@@ -64,7 +64,8 @@ each key in a window where far more spans end than start. With a million spans a
   point and exceeded at none, and its size counts its spans. `depth_at` is exact too.
 - A preview's pieces are just the clusters that the removal then leaves within the old extent.
 - `clusters` and `clusters_in` give just the clusters that they should, in order, and
-  `keys_starting_in` gives just the keys that it should.
+  `keys_starting_in` gives just the keys that it should, each once, by their starts and then in the
+  order that they were added.
 - A change does what it says to its own span and to `size()`, and leaves the other spans alone. It's
   refused just when the table says, with that failure, and then changes nothing.
 - The map holds one key and two endpoints for each span that's in it, and none for a removed one.
@@ -75,7 +76,6 @@ The proofs are checked for Int points, with Int or Text keys. rules.stet has the
 ## What's only tested
 - Other types of points and keys, and the handling of NaN.
 - That a change never panics.
-- That `keys_starting_in` lists each key once, and in order.
 - The costs above, which are measured.
 
 The tests compare the package with a plain list that follows chains one overlap at a time, and with

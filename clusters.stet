@@ -14,7 +14,14 @@
 
 pub module
 
-part rules, laws, proofs/endpoints, proofs/runs, proofs/chains, proofs/preview, proofs/removal
+part rules
+part laws
+part proofs/endpoints
+part proofs/runs
+part proofs/chains
+part proofs/keys
+part proofs/preview
+part proofs/removal
 
 import ./tree { Endpoint, Tree, is_gap_for, is_ordered, is_peak, level_at }
 
@@ -95,6 +102,17 @@ pub fn SpanMap.add(edit self, take key: K, take start: P, take end: P) fails Ref
   claim if succeeds { @size() == (old self).size() + 1 }
   claim every other: K { other == old key or @get(other) == (old self).get(other) }
 
+  // It comes last in the order that spans were added.
+  claim every other: K {
+    other == old key or @added_at(other) == (old self).added_at(other)
+  }
+
+  claim if succeeds and @added_at(old key) is some(latest) {
+    every other: K {
+      if (old self).added_at(other) is some(earlier) { earlier < latest }
+    }
+  }
+
   if @entries.has(key) { fail :duplicate_key }
   if not is_span(start, end) { fail :invalid_span }
   proof serials_are_unique(self, key)
@@ -119,6 +137,7 @@ pub fn SpanMap.resize(edit self, key: K, take start: P, take end: P) fails Refus
   claim if succeeds { @get(key) == Span { start: old start, end: old end } }
   claim @size() == (old self).size()
   claim every other: K { other == key or @get(other) == (old self).get(other) }
+  claim every other: K { @added_at(other) == (old self).added_at(other) }
 
   proof serials_are_unique(self, key)
   proof has_no_repeats(@endpoints.items())
@@ -136,6 +155,9 @@ pub fn SpanMap.remove(edit self, key: K) -> Span<P>? {
   claim result == (old self).get(key) and @get(key) is none
   claim if result is none { identical(self, old self) } else { @size() == (old self).size() - 1 }
   claim every other: K { other == key or @get(other) == (old self).get(other) }
+  claim every other: K {
+    other == key or @added_at(other) == (old self).added_at(other)
+  }
 
   // It leaves what its preview showed.
   claim if (old self).preview_removal(key) is some(pieces)
@@ -239,12 +261,17 @@ pub fn SpanMap.keys_starting_in(self, window: Span<P>) -> List<K> {
   }
 
   claim every key in result { @get(key) is some(span) and covers(window, span.start) }
+  claim every j in 0..result.size {
+    every i in 0..j {
+      result[i] != result[j] and @is_listed_before(result[i], result[j])
+    }
+  }
 
   if not is_span(window.start, window.end) { return [] }
   var serials = List<Int>()
   (first, last) = (@gap_before_starts(window.start), @gap_before_starts(window.end))
   @endpoints.collect_starts(first, last, edit serials)
-  proof serials_name_starts(self, window, first, last, serials)
+  proof starts_name_keys(self, window, first, last)
   serials.map(serial => @keys_by_serial.get(serial) else panic("each endpoint has a key"))
 }
 

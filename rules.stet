@@ -107,3 +107,13 @@ spec fn are_pieces_of<P: Ordered + Copy + Owned>(
       if is_within(entry.span, extent) { is_in_one(entry.span, pieces) }
     }
 }
+
+// A key's place in the order that spans were added. Later ones have higher numbers.
+spec fn SpanMap.added_at(self, key: K) -> Int? { (try @entries.get(key)).serial }
+
+// Whether one key's span starts before another's, or starts with it and was added first.
+spec fn SpanMap.is_listed_before(self, a: K, b: K) -> Bool {
+  @entries.get(a) is some(one)
+    and @entries.get(b) is some(other)
+    and (one.span.start, one.serial) < (other.span.start, other.serial)
+}

@@ -97,14 +97,9 @@ fn Tree.has_starts(self) -> Bool { @last_level > -@size }
 // subtree that has none, so it never walks through a long stretch of ends.
 pub fn Tree.collect_starts(self, first: Int, last: Int, edit serials: List<Int>) {
   require first >= 0
-  claim every serial: Int {
-    serials.has(serial)
-      == ((old serials).has(serial) or any index in first..min(last, @size) {
-        @items()[index].is_start and @items()[index].serial == serial
-      })
-  }
+  claim serials == old serials + starts_between(@items(), first, last).map(item => item.serial)
 
-  proof has_only_ends(self)
+  proof starts_split(self, first, last)
   if last <= 0 or first >= @size or not @has_starts() { return }
   node = @root else return
   middle = node.right_gap()
@@ -318,6 +313,18 @@ pub spec fn is_gap_for<P: Ordered + Owned>(
   gap: Int,
 ) -> Bool {
   0 <= gap <= items.size and every i in 0..items.size { (items[i] < bound) == (i < gap) }
+}
+
+// The starts that lie between two gaps, either of which may be out of range.
+pub spec fn starts_between<P: Ordered + Owned>(
+  items: [Endpoint<P>],
+  first: Int,
+  last: Int,
+) -> [Endpoint<P>] {
+  opaque
+
+  (from, to) = (max(first, 0), min(last, items.size))
+  if from < to { items[from..to].filter(item => item.is_start) } else { [] }
 }
 
 pub spec fn level_at<P: Ordered + Owned>(items: [Endpoint<P>], gap: Int) -> Int {

@@ -133,31 +133,3 @@ proof fn serials_are_unique<K: Key + Copy + Owned, P: Ordered + Copy + Owned>(
 
   has_both_ends(map.endpoints.items(), map.entries.values())
 }
-
-// The starts between two gaps are those of the spans that start in the window between them.
-proof fn serials_name_starts<K: Key + Copy + Owned, P: Ordered + Copy + Owned>(
-  map: SpanMap<K, P>,
-  window: Span<P>,
-  first: Int,
-  last: Int,
-  serials: [Int],
-) {
-  spec items = map.endpoints.items()
-
-  require is_gap_for(items, Endpoint { point: window.start, is_start: true, serial: 0 }, first)
-  require is_gap_for(items, Endpoint { point: window.end, is_start: true, serial: 0 }, last)
-  require every serial: Int {
-    serials.has(serial)
-      == any index in first..last { items[index].is_start and items[index].serial == serial }
-  }
-
-  claim every _, entry in map.entries {
-    if covers(window, entry.span.start) { serials.has(entry.serial) }
-  }
-
-  claim every serial in serials {
-    any _, entry in map.entries { entry.serial == serial and covers(window, entry.span.start) }
-  }
-
-  has_both_ends(items, map.entries.values())
-}

@@ -82,3 +82,42 @@ proof fn has_only_ends<P: Ordered + Owned>(tree: Tree<P>) {
     has_only_ends(node.right)
   }
 }
+
+proof fn starts_of_join<P: Ordered + Owned>(
+  left: [Endpoint<P>],
+  right: [Endpoint<P>],
+  first: Int,
+  last: Int,
+) {
+  claim starts_between(left + right, first, last)
+    == starts_between(left, first, last)
+      + starts_between(right, max(first - left.size, 0), last - left.size)
+}
+
+// A tree's starts are its left side's, its root if that's one, and then its right side's.
+proof fn starts_split<P: Ordered + Owned>(tree: Tree<P>, first: Int, last: Int) {
+  claim if last <= 0 or first >= tree.size or not tree.has_starts() {
+    starts_between(tree.items(), first, last).is_empty()
+  }
+
+  claim if tree.root is some(node) {
+    starts_between(tree.items(), first, last)
+      == starts_between(node.left.items(), first, last)
+        + (if first < node.right_gap() <= last and node.endpoint.is_start {
+          [node.endpoint]
+        } else {
+          []
+        })
+        + starts_between(
+          node.right.items(),
+          max(first - node.right_gap(), 0),
+          last - node.right_gap(),
+        )
+  }
+
+  has_only_ends(tree)
+  if tree.root is some(node) {
+    starts_of_join(node.left.items(), [node.endpoint], first, last)
+    starts_of_join(node.left.items() + [node.endpoint], node.right.items(), first, last)
+  }
+}
