@@ -78,5 +78,5 @@ The proofs are checked for Int points, with Int or Text keys. rules.stet has the
 - That a change never panics.
 - The costs above, which are measured.
 
-The tests compare the package with a plain list that follows chains one overlap at a time, and with
-a sweep over a million spans.
+The tests compare the package with a plain list that follows chains one overlap at a time, for Int,
+float, Text, Moment, tuple and record points, and with a sweep over a million spans.

@@ -111,3 +111,25 @@ test "the two zeros of a float are one point" {
   expect map.depth_at(0.0) == 1 and map.depth_at(-0.0) == 1
   expect map.cluster_at(zero) == cluster(0.0, 1.0, 1, 1)
 }
+
+// Expects a map of one span to refuse a point that holds a NaN, and to find nothing there.
+fn expect_no_place<P: Ordered + Copy + Owned>(low: P, nan: P, high: P) {
+  var map = map_of([(low, high)])
+  for (start, end) in [(low, nan), (nan, high), (nan, nan)] {
+    expect map.add(1, start, end) fails :invalid_span
+    expect map.resize(0, start, end) fails :invalid_span
+    window = Span { start, end }
+    expect map.clusters_in(window).is_empty() and map.keys_starting_in(window).is_empty()
+  }
+
+  expect map.depth_at(nan) == 0 and map.cluster_at(nan) is none
+  expect map.clusters() == [cluster(low, high, 1, 1)]
+}
+
+test "a NaN has no place in the order, whatever holds it" {
+  nan = 0.0 / 0.0
+  expect_no_place(0.0, nan, 2.0)
+  expect_no_place((0, 0.0), (1, nan), (2, 0.0))
+  expect_no_place<List<F64>>([0.0], [1.0, nan], [2.0])
+  expect_no_place(Frozen.of((0, 0.0)), Frozen.of((1, nan)), Frozen.of((2, 0.0)))
+}

@@ -6,6 +6,7 @@ import random
 // There are few keys and points, so spans often tie, touch and nest.
 const key_count = 12
 const last_point = 20
+const point_count = last_point + 6
 
 type Name = Int where 0 <= it < key_count
 type Point = Int where 0 <= it <= last_point
@@ -59,93 +60,148 @@ fn keys_by_start(items: [Item]) -> List<Int> {
   items.sorted_by(item => item.start).map(item => item.key)
 }
 
-fn take_step(edit map: SpanMap<Int, Int>, edit items: List<Item>, step: Step) {
-  match step {
-    :add(key, start, end) => if items.any(item => item.key == key) {
-      expect map.add(key, start, end) fails :duplicate_key
-    } else if start >= end {
-      expect map.add(key, start, end) fails :invalid_span
-    } else {
-      map.add(key, start, end)
-      items.push(Item { key, start, end })
+// The model's points are small Ints. A scale gives the map a point of another type for each, in the
+// same order. Where a point has two spellings, as 0.0 does, spans with odd keys use the second.
+data Scale<P: Ordered + Copy + Owned> { points: List<P>, respelled: List<P> }
+
+// Takes the points that stand for -2 to `last_point + 3`, which is as far as the windows reach.
+fn scale_of<P: Ordered + Copy + Owned>(points: [P]) -> Scale<P> {
+  expect points.size == point_count
+  for i in 1..points.size { expect points[i - 1] < points[i] }
+  Scale { points: copy points, respelled: copy points }
+}
+
+fn Scale.point(self, point: Int, key: Int = 0) -> P {
+  if key % 2 == 0 { @points[point + 2] } else { @respelled[point + 2] }
+}
+
+fn Scale.span(self, span: Span<Int>) -> Span<P> {
+  Span { start: @point(span.start), end: @point(span.end) }
+}
+
+fn Scale.cluster(self, cluster: Cluster<Int>) -> Cluster<P> {
+  Cluster { extent: @span(cluster.extent), depth: cluster.depth, size: cluster.size }
+}
+
+fn Scale.clusters(self, clusters: [Cluster<Int>]) -> List<Cluster<P>> {
+  clusters.map(cluster => @cluster(cluster))
+}
+
+fn ints() -> Scale<Int> { scale_of(List.filled_by(point_count, i => i - 2)) }
+
+// A map and the model, which have taken the same steps.
+type Pair<P: Ordered + Copy + Owned> { scale: Scale<P>, map: SpanMap<Int, P>, items: List<Item> }
+
+fn Pair.new(take scale: Scale<P>) -> Pair<P> { Pair { scale, map: SpanMap.new(), items: [] } }
+
+fn Pair.add(edit self, item: Item) {
+  (start, end) = (@scale.point(item.start, item.key), @scale.point(item.end, item.key))
+  if @items.any(other => other.key == item.key) {
+    expect @map.add(item.key, start, end) fails :duplicate_key
+  } else if item.start >= item.end {
+    expect @map.add(item.key, start, end) fails :invalid_span
+  } else {
+    @map.add(item.key, start, end)
+    @items.push(item)
+  }
+}
+
+fn Pair.resize(edit self, item: Item) {
+  (start, end) = (@scale.point(item.start, item.key), @scale.point(item.end, item.key))
+  match @items.find_where(other => other.key == item.key) {
+    none => { expect @map.resize(item.key, start, end) fails :unknown_key }
+    some(_) if item.start >= item.end => {
+      expect @map.resize(item.key, start, end) fails :invalid_span
     }
-    :resize(key, start, end) => match items.find_where(item => item.key == key) {
-      none => { expect map.resize(key, start, end) fails :unknown_key }
-      some(_) if start >= end => { expect map.resize(key, start, end) fails :invalid_span }
-      some(at) => {
-        map.resize(key, start, end)
-        items[at] = Item { key, start, end }
-      }
-    }
-    :remove(key) => {
-      expect map.remove(key) == span_of(items, key)
-      items.retain(item => item.key != key)
+    some(at) => {
+      @map.resize(item.key, start, end)
+      @items[at] = item
     }
   }
 }
 
-fn span_of(items: [Item], key: Int) -> Span<Int>? {
-  item = try items.first_where(item => item.key == key)
-  Span { start: item.start, end: item.end }
+fn Pair.take_step(edit self, step: Step) {
+  match step {
+    :add(key, start, end) => @add(Item { key, start, end })
+    :resize(key, start, end) => @resize(Item { key, start, end })
+    :remove(key) => {
+      expected = @span_of(key)
+      expect @map.remove(key) == expected
+      @items.retain(item => item.key != key)
+    }
+  }
 }
 
-fn expect_same_answers(map: SpanMap<Int, Int>, items: [Item]) {
+fn Pair.span_of(self, key: Int) -> Span<P>? {
+  item = try @items.first_where(item => item.key == key)
+  @scale.span(Span { start: item.start, end: item.end })
+}
+
+fn Pair.expect_same_answers(self) {
+  Pair { scale, map, items } = self
   expect map.size() == items.size
   for key in 0..key_count {
     item = items.first_where(item => item.key == key)
-    expect map.get(key) == span_of(items, key)
-    expect map.cluster_of(key) == item.map(found => cluster_from(items, found))
-    expect map.preview_removal(key) == item.map(found => pieces_without(items, found))
+    expect map.get(key) == @span_of(key)
+    expect map.cluster_of(key) == item.map(found => scale.cluster(cluster_from(items, found)))
+    expect map.preview_removal(key)
+      == item.map(found => scale.clusters(pieces_without(items, found)))
   }
 
   for point in -1..=last_point {
     open = open_at(items, point)
-    expect map.depth_at(point) == open.size
-    expect map.cluster_at(point) == open.first().map(found => cluster_from(items, found))
+    expect map.depth_at(scale.point(point)) == open.size
+    expect map.cluster_at(scale.point(point))
+      == open.first().map(found => scale.cluster(cluster_from(items, found)))
   }
 
   all = clusters_of(items, items)
-  expect map.clusters() == all
+  expect map.clusters() == scale.clusters(all)
   for item in items {
     members = keys_by_start(connected(items, item))
-    expect map.keys_starting_in(cluster_from(items, item).extent) == members
+    expect map.keys_starting_in(scale.span(cluster_from(items, item).extent)) == members
   }
 
   for start in -1..=last_point {
     for end in [start - 1, start, start + 1, start + 3, last_point] {
-      window = Span { start, end }
+      window = scale.span(Span { start, end })
       in_view = all.filter(each => max(each.extent.start, start) < min(each.extent.end, end))
       starting = items.filter(item => start <= item.start < end)
-      expect map.clusters_in(window) == in_view
+      expect map.clusters_in(window) == scale.clusters(in_view)
       expect map.keys_starting_in(window) == keys_by_start(starting)
     }
   }
 }
 
-test "a map agrees with the model after any steps" (steps: List<Step>) {
-  var map = SpanMap<Int, Int>.new(), items = List<Item>()
+fn expect_agreement<P: Ordered + Copy + Owned>(take scale: Scale<P>, steps: [Step]) {
+  var pair = Pair.new(scale)
   for step in steps {
-    take_step(edit map, edit items, step)
-    expect_same_answers(map, items)
+    pair.take_step(step)
+    pair.expect_same_answers()
   }
 }
 
 // Generated spans tend to be long, and to form one cluster. Most of these are short, so they form
 // chains that break and join.
-test "a map agrees with the model through a long run of short spans" {
-  var rng = random.new(each(1, 2, 3)), map = SpanMap<Int, Int>.new(), items = List<Item>()
-  for _ in 0..300 {
+fn short_spans(seed: u64) -> List<Step> {
+  var rng = random.new(seed)
+  List.filled_by(300, _ => {
     (key, start) = (rng.below(key_count), rng.below(last_point))
     end = min(start + 1 + rng.below(if rng.below(10) == 0 { last_point } else { 3 }), last_point)
-    step: Step = match rng.below(5) {
-      0 => :remove(key)
-      1 => :resize(key, start, end)
-      else => :add(key, start, end)
+    match rng.below(5) {
+      0 => Step.remove(key)
+      1 => Step.resize(key, start, end)
+      else => Step.add(key, start, end)
     }
+  })
+}
 
-    take_step(edit map, edit items, step)
-    expect_same_answers(map, items)
-  }
+test "a map agrees with the model after any steps" (steps: List<Step>) {
+  expect_agreement(ints(), steps)
+}
+
+test "a map agrees with the model through a long run of short spans" {
+  expect_agreement(ints(), short_spans(each(1, 2, 3)))
 }
 
 test "a map agrees with the model on every four spans over five points" {
@@ -155,12 +211,82 @@ test "a map agrees with the model on every four spans over five points" {
   }
 
   for choice in 0..spans.size.pow(4) {
-    var map = SpanMap<Int, Int>.new(), items = List<Item>()
+    var pair = Pair.new(ints())
     for key in 0..4 {
       (start, end) = spans[choice / spans.size.pow(key) % spans.size]
-      take_step(edit map, edit items, :add(key, start, end))
+      pair.take_step(:add(key, start, end))
     }
 
-    expect_same_answers(map, items)
+    pair.expect_same_answers()
   }
+}
+
+// These have both zeros, neighbors that differ by one bit, and the extremes. Only a window reaches
+// the infinities here, and examples.tests has a span between them.
+fn floats() -> Scale<F64> {
+  (least, next) = (F64.from_bits(1), 1.0 + F64.epsilon())
+  positive = [least, 1e-300, 0.1, 0.3, 0.1 + 0.2, 1.0, next, 1e16, F64.max_value(), F64.infinity()]
+  more = [0.5, 1.5, 2.0, 3.0, 4.0]
+  scale = scale_of((positive.map(x => -x) + [0.0] + positive + more).sorted())
+  Scale { ..scale, respelled: scale.points.map(x => if x == 0.0 { -0.0 } else { x }) }
+}
+
+// Some are prefixes of others, some differ only at the end of a long text, and some aren't ASCII.
+fn texts() -> Scale<Text> {
+  var all: List<Text> = ["", "\0"]
+  for stem in ["A", "a", "a".repeat(40), "z", "é", "😀"] {
+    for tail in ["", " ", "10", "9"] { all.push("{stem}{tail}") }
+  }
+
+  scale_of(all.sorted())
+}
+
+// A chromosome and a position, where a later chromosome has smaller positions.
+fn loci() -> Scale<(Text, Int)> {
+  scale_of(List.filled_by(point_count, i => ("chr{i / 4}", i % 4 - i / 4 * 10)))
+}
+
+// If a tuple's first parts are the two zeros, its second parts have to decide.
+fn float_pairs() -> Scale<(F64, Int)> {
+  scale = scale_of(List.filled_by(point_count, i => (F64(i / 9 - 1), i % 9)))
+  Scale { ..scale, respelled: scale.points.map(((x, n)) => (if x == 0.0 { -0.0 } else { x }, n)) }
+}
+
+data Version { major: u8, parts: List<Int> }
+
+Version is Ordered
+
+fn versions() -> Scale<Version> {
+  scale_of(List.filled_by(point_count, i => Version {
+    major: u8(i / 5),
+    parts: List.filled(i % 5, 1),
+  }))
+}
+
+fn moments() -> Scale<Moment> {
+  scale_of(List.filled_by(point_count, i => Moment.epoch() + 1ms * (i - 12).pow(9)))
+}
+
+type PointType = float | text | locus | float_pair | version | moment
+
+fn expect_agreement_for(point_type: PointType, steps: [Step]) {
+  match point_type {
+    :float => expect_agreement(floats(), steps)
+    :text => expect_agreement(texts(), steps)
+    :locus => expect_agreement(loci(), steps)
+    :float_pair => expect_agreement(float_pairs(), steps)
+    :version => expect_agreement(versions(), steps)
+    :moment => expect_agreement(moments(), steps)
+  }
+}
+
+test "other types of points agree with the model after any steps" (
+  point_type: PointType,
+  steps: List<Step>,
+) {
+  expect_agreement_for(point_type, steps)
+}
+
+test "other types of points agree with the model through a long run of short spans" {
+  expect_agreement_for(each(PointType.all), short_spans(4))
 }
