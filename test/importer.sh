@@ -1,0 +1,58 @@
+#!/bin/sh
+# Adds the package to a new program that uses every call with several types of points, and checks
+# that the program passes its own proofs and runs. This script starts in the package's folder.
+set -eu
+
+package=$PWD
+work=$(mktemp -d)
+trap 'rm -rf "$work"' EXIT
+cd "$work"
+stet new app tool empty
+cd app
+stet add "$package" local/clusters
+
+cat > src/main.stet <<'END'
+import local/clusters { SpanMap }
+
+data Version { major: Int, minor: Int }
+
+Version is Ordered
+
+// Takes four points in ascending order.
+fn report<P: Ordered + Copy + Owned>(a: P, b: P, c: P, d: P) {
+  var map = SpanMap<Text, P>.new()
+  map.add("left", a, b)
+  map.add("right", c, d)
+  map.add("bridge", a, b)
+  map.resize("bridge", a, d)
+  window = map.get("bridge") else panic("it was added")
+  counts = [
+    map.size(),
+    map.depth_at(c),
+    map.cluster_of("left")?.size else 0,
+    map.cluster_at(b)?.depth else 0,
+    map.clusters_in(window).size,
+    map.preview_removal("bridge")?.size else 0,
+  ]
+
+  _ = map.remove("bridge")
+  Console.print("{counts} {map.clusters().size} {map.keys_starting_in(window).join(" ")}")
+}
+
+fn version(major: Int, minor: Int) -> Version { Version { major, minor } }
+
+fn main() {
+  noon = Moment.epoch() + 12h
+  report(1, 2, 3, 4)
+  report(-0.5, 0.0, 0.5, F64.infinity())
+  report<Text>("a", "ab", "b", "c")
+  report((1, 5), (1, 9), (2, 0), (2, 1))
+  report<(Text, F64)>(("x", 5.0), ("x", 9.0), ("y", 0.0), ("y", 1.0))
+  report(noon, noon + 1h, noon + 2h, noon + 3h)
+  report(version(1, 9), version(1, 10), version(2, 0), version(2, 1))
+}
+END
+
+stet prove --thorough
+stet run src/main.stet > printed
+for _ in 1 2 3 4 5 6 7; do echo "[3, 2, 3, 2, 1, 2] 2 left right"; done | diff - printed
