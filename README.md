@@ -69,13 +69,13 @@ each key in a window where far more spans end than start. With a million spans a
 - A change does what it says to its own span and to `size()`, and leaves the other spans alone. It's
   refused just when the table says, with that failure, and then changes nothing.
 - The map holds one key and two endpoints for each span that's in it, and none for a removed one.
-- The tree stays balanced, and the calls that query it don't panic, given enough stack and memory.
+- The tree stays balanced, and every query or change ends without a panic, given enough stack and
+  memory, unless a map is added to 2^56 times.
 
 The proofs are checked for Int points, with Int or Text keys. rules.stet has their definitions.
 
 ## What's only tested
 - Other types of points and keys, and the handling of NaN.
-- That a change never panics.
 - The costs above, which are measured.
 
 The tests compare the package with a plain list that follows chains one overlap at a time, for Int,

@@ -9,8 +9,10 @@
 // In the costs below, n is the number of spans in the map. rules.stet defines the words that the
 // claims use, and tree.stet explains gaps and levels.
 
-// A user's build has to prove any `proved require` in a package again for its own types, which
-// can't be done for float points. So the helpers here use plain `require` and conditional claims.
+// A user's release has to prove a package's `proved require` lines again for its own types, and the
+// claims behind a `must` line, which can't be done for float points. So this has neither. Guards
+// are proved from short claims about numbers, and what depends on the order of points is an
+// explicit panic, which `claim never panics` rules out. test/importer.sh checks the result.
 
 pub module
 
@@ -89,6 +91,8 @@ pub fn SpanMap.get(self, key: K) -> Span<P>? { (try @entries.get(key)).span }
 
 // Adds a span under a key that isn't in use. It takes O(log n) time.
 pub fn SpanMap.add(edit self, take key: K, take start: P, take end: P) fails Refusal {
+  claim terminates
+  claim never panics except ["deep recursion", out_of_serials]
   claim if (old self).get(old key) is not none {
     fails :duplicate_key
   } else if old start < old end {
@@ -117,14 +121,20 @@ pub fn SpanMap.add(edit self, take key: K, take start: P, take end: P) fails Ref
   if not is_span(start, end) { fail :invalid_span }
   proof serials_are_unique(self, key)
   entry = Entry { span: Span { start, end }, serial: @next_serial }
-  @next_serial += 1
+  @next_serial = Size.of(@next_serial + 1) else out_of_serials()
+  prove @endpoints.size == 2 * @entries.size and @entries.size <= 1 << 48
   add_endpoints(edit @endpoints, entry)
   @keys_by_serial[entry.serial] = key
   @entries[key] = entry
 }
 
+// At a million adds a second, this would take over 2,000 years.
+fn out_of_serials() -> never { panic("a map can't be added to more than 2^56 times") }
+
 // Gives a key's span a new start and end, which may be anywhere. It takes O(log n) time.
 pub fn SpanMap.resize(edit self, key: K, take start: P, take end: P) fails Refusal {
+  claim terminates
+  claim never panics except ["deep recursion"]
   claim if (old self).get(key) is none {
     fails :unknown_key
   } else if old start < old end {
@@ -152,6 +162,8 @@ pub fn SpanMap.resize(edit self, key: K, take start: P, take end: P) fails Refus
 
 // Removes a key's span and returns it, or returns none if it has none. It takes O(log n) time.
 pub fn SpanMap.remove(edit self, key: K) -> Span<P>? {
+  claim terminates
+  claim never panics except ["deep recursion"]
   claim result == (old self).get(key) and @get(key) is none
   claim if result is none { identical(self, old self) } else { @size() == (old self).size() - 1 }
   claim every other: K { other == key or @get(other) == (old self).get(other) }
@@ -179,6 +191,7 @@ pub fn SpanMap.remove(edit self, key: K) -> Span<P>? {
 
 // The number of spans that are open at a point. It takes O(log n) time.
 pub fn SpanMap.depth_at(self, point: P) -> Int {
+  claim terminates
   claim never panics except ["deep recursion"]
   claim result == open_at(@entries.values(), point)
 
@@ -188,6 +201,7 @@ pub fn SpanMap.depth_at(self, point: P) -> Int {
 
 // The cluster that a key's span is in, or none if the key has no span. It takes O(log n) time.
 pub fn SpanMap.cluster_of(self, key: K) -> Cluster<P>? {
+  claim terminates
   claim never panics except ["deep recursion"]
   claim (result is none) == (@get(key) is none)
   claim if result is some(cluster) and @get(key) is some(span) {
@@ -198,12 +212,14 @@ pub fn SpanMap.cluster_of(self, key: K) -> Cluster<P>? {
   closing = @endpoints.count_before(entry.closing())
   proof span_is_open(@endpoints.items(), @entries.values(), entry, closing)
   (first, last) = @run_around(closing)
+  if first == last { panic("a span is open just before its end") }
   proof run_holds_span(@endpoints.items(), @entries.values(), first, last, entry)
   @cluster_between(first, last)
 }
 
 // The cluster that covers a point, or none if no span is open there. It takes O(log n) time.
 pub fn SpanMap.cluster_at(self, point: P) -> Cluster<P>? {
+  claim terminates
   claim never panics except ["deep recursion"]
   claim (result is none) == (open_at(@entries.values(), point) == 0)
   claim if result is some(cluster) {
@@ -218,17 +234,20 @@ pub fn SpanMap.cluster_at(self, point: P) -> Cluster<P>? {
 
 // All the clusters, in order. It takes O(log n) time for each.
 pub fn SpanMap.clusters(self) -> List<Cluster<P>> {
+  claim terminates
   claim never panics except ["deep recursion"]
   claim are_clusters_in_order(@entries.values(), result)
   claim every entry in @entries.values() { is_in_one(entry.span, result) }
 
   proof has_both_ends(@endpoints.items(), @entries.values())
+
   @clusters_between(0, @endpoints.size)
 }
 
 // The clusters that overlap a window, in order and not clipped to it. It takes O(log n) time for
 // each.
 pub fn SpanMap.clusters_in(self, window: Span<P>) -> List<Cluster<P>> {
+  claim terminates
   claim never panics except ["deep recursion"]
   claim are_clusters_in_order(@entries.values(), result)
   claim every cluster in result {
@@ -248,13 +267,20 @@ pub fn SpanMap.clusters_in(self, window: Span<P>) -> List<Cluster<P>> {
   (gap, last) = (@gap_at(window.start), @gap_before_starts(window.end))
   (first, _) = @run_around(gap)
   proof window_holds_starts(@endpoints.items(), @entries.values(), window, first, gap, last)
-  @clusters_between(first, last)
+
+  found = @clusters_between(first, last)
+  prove every cluster in found { overlap(cluster.extent, window) } by {
+    run_meets_window(@endpoints.items(), window, first, gap, last, cluster)
+  }
+
+  found
 }
 
 // The keys of the spans that start in a window, in order of their starts, and then of when they
 // were added. For a cluster's extent, those are its members. It takes O(log n) time, and O(1) more
 // for each key. Where far more spans end in the window than start there, a key can take O(log n).
 pub fn SpanMap.keys_starting_in(self, window: Span<P>) -> List<K> {
+  claim terminates
   claim never panics except ["deep recursion"]
   claim every key, entry in @entries {
     if covers(window, entry.span.start) { result.has(key) }
@@ -297,6 +323,10 @@ pub fn SpanMap.preview_removal(self, key: K) -> List<Cluster<P>>? {
   spec entries = @entries.values()
   spec others = without(entries, entry)
   proof span_is_placed(items, entries, entry, opened, closing)
+  if not opened <= closing < @endpoints.size {
+    panic("a span's endpoints are in the tree, in order")
+  }
+
   (first, last) = @run_around(closing)
 
   // If one of the span's own endpoints is at the cluster's edge, that edge would move in.
@@ -307,6 +337,7 @@ pub fn SpanMap.preview_removal(self, key: K) -> List<Cluster<P>>? {
   while from < end {
     decreases end - from
     invariant begin <= from <= end
+    invariant from == end or from <= closing
     invariant from == end
       or (from < closing
         and from != opened - 1
@@ -332,6 +363,7 @@ pub fn SpanMap.preview_removal(self, key: K) -> List<Cluster<P>>? {
     piece = @piece_between(from, to, opened, closing)
     proof piece_is_cluster(items, entries, entry, opened, closing, from, to, piece)
     proof has_both_ends(items, entries)
+    proof pieces_hold_more(items, entries, entry, begin, from, to, pieces, piece)
     pieces.push(piece)
     from = to
   }
@@ -342,6 +374,7 @@ pub fn SpanMap.preview_removal(self, key: K) -> List<Cluster<P>>? {
 // What a run would be as a cluster, without the span that's open from `opened` to `closing`.
 fn SpanMap.piece_between(self, first: Int, last: Int, opened: Int, closing: Int) -> Cluster<P> {
   require 0 < opened <= closing < @endpoints.size
+  require 0 <= first < last <= @endpoints.size, first <= closing, opened <= last
   claim if is_piece(@endpoints.items(), opened, closing, first, last) {
     describes_piece(@endpoints.items(), opened, closing, first, last, result)
   }
@@ -366,6 +399,7 @@ fn SpanMap.piece_between(self, first: Int, last: Int, opened: Int, closing: Int)
 fn SpanMap.run_around(self, gap: Int) -> (Int, Int) {
   spec items = @endpoints.items()
   require 0 <= gap <= @endpoints.size
+  claim 0 <= result.0 <= gap <= result.1 <= @endpoints.size
   claim if level_at(items, gap) == 0 {
     result == (gap, gap)
   } else {
@@ -382,14 +416,16 @@ fn SpanMap.run_around(self, gap: Int) -> (Int, Int) {
 fn SpanMap.clusters_between(self, first: Int, last: Int) -> List<Cluster<P>> {
   spec items = @endpoints.items()
   spec entries = @entries.values()
-  require 0 <= first <= @endpoints.size, 0 <= last <= @endpoints.size, @endpoints.level(first) == 0
-  claim are_clusters_in_order(entries, result)
-  claim every cluster in result { ends_after(items, cluster, first) }
-  claim every cluster in result {
-    first < last and items[first].point <= cluster.extent.start <= items[last - 1].point
+  require 0 <= first <= @endpoints.size, 0 <= last <= @endpoints.size
+
+  spec is_break = level_at(items, first) == 0
+  claim if is_break { are_clusters_in_order(entries, result) }
+  claim if is_break {
+    every cluster in result { begins_between(items, cluster, first, last) }
   }
 
-  claim if first < last {
+  claim every cluster in result { ends_after(items, cluster, first) }
+  claim if is_break and first < last {
     every entry in entries {
       if is_in_run(items, entry.opening(), first, last) { is_in_one(entry.span, result) }
     }
@@ -398,17 +434,21 @@ fn SpanMap.clusters_between(self, first: Int, last: Int) -> List<Cluster<P>> {
   var from = first, clusters = List<Cluster<P>>()
   while from < last {
     decreases last - from
-    invariant first <= from <= items.size and level_at(items, from) == 0
-    invariant are_clusters_in_order(entries, clusters)
-    invariant every cluster in clusters { ends_after(items, cluster, first) }
-    invariant every cluster in clusters {
-      first < from
-        and first < last
-        and items[first].point <= cluster.extent.start <= items[last - 1].point
-        and cluster.extent.end <= items[from - 1].point
+    invariant first <= from <= @endpoints.size
+    invariant if is_break {
+      level_at(items, from) == 0 and are_clusters_in_order(entries, clusters)
     }
 
-    invariant if first < from {
+    invariant every cluster in clusters { ends_after(items, cluster, first) }
+    invariant if is_break {
+      every cluster in clusters { begins_between(items, cluster, first, last) }
+    }
+
+    invariant every cluster in clusters {
+      first < from and cluster.extent.end <= items[from - 1].point
+    }
+
+    invariant if is_break and first < from {
       every entry in entries {
         if is_in_run(items, entry.opening(), first, from) { is_in_one(entry.span, clusters) }
       }
@@ -417,7 +457,11 @@ fn SpanMap.clusters_between(self, first: Int, last: Int) -> List<Cluster<P>> {
     proof levels_are_depths(items, entries)
     to = @endpoints.next_dip(from + 1, 0) else panic("no span is open after the last endpoint")
     clusters.push(@cluster_between(from, to))
-    proof run_holds_spans(items, entries, from, to)
+    proof if is_break {
+      run_has_edges(items, entries, from, to)
+      run_holds_spans(items, entries, from, to)
+    }
+
     from = to
   }
 
@@ -439,16 +483,22 @@ fn SpanMap.cluster_between(self, first: Int, last: Int) -> Cluster<P> {
 }
 
 fn SpanMap.extent_between(self, first: Int, last: Int) -> Span<P> {
+  require 0 <= first < last <= @endpoints.size
+
   Span { start: @endpoints.get(first).point, end: @endpoints.get(last - 1).point }
 }
 
 // The gap that follows all the endpoints at or before a point. Its level is the depth there.
 fn SpanMap.gap_at(self, point: P) -> Int {
+  claim 0 <= result <= @endpoints.size
+
   @endpoints.count_before(Endpoint { point, is_start: true, serial: Int.max_value() })
 }
 
 // The gap between the ends at a point and the starts there.
 fn SpanMap.gap_before_starts(self, point: P) -> Int {
+  claim 0 <= result <= @endpoints.size
+
   @endpoints.count_before(Endpoint { point, is_start: true, serial: 0 })
 }
 
@@ -466,6 +516,7 @@ fn add_endpoints<P: Ordered + Copy + Owned>(edit endpoints: Tree<P>, entry: Entr
 
   claim endpoints.size == old endpoints.size + 2
 
+  if endpoints.size > tree.max_endpoints - 2 { panic("a Map holds far fewer than 2^55 spans") }
   endpoints.insert(entry.opening())
   endpoints.insert(entry.closing())
 }
@@ -480,8 +531,14 @@ fn remove_endpoints<P: Ordered + Copy + Owned>(edit endpoints: Tree<P>, entry: E
 
   claim endpoints.size == old endpoints.size - 2
 
-  _ = endpoints.remove(endpoints.count_before(entry.opening()))
-  _ = endpoints.remove(endpoints.count_before(entry.closing()))
+  remove_endpoint(edit endpoints, entry.opening())
+  remove_endpoint(edit endpoints, entry.closing())
+}
+
+inline fn remove_endpoint<P: Ordered + Owned>(edit endpoints: Tree<P>, endpoint: Endpoint<P>) {
+  index = endpoints.count_before(endpoint)
+  if index == endpoints.size { panic("each span's endpoints are in the tree") }
+  _ = endpoints.remove(index)
 }
 
 fn is_span<P: Ordered>(start: P, end: P) -> Bool {

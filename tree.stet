@@ -8,6 +8,9 @@
 
 part proofs/tree
 
+// The most that a Size can count, which is far more than memory holds.
+pub const max_endpoints = 1 << 56
+
 // One end of a span. Endpoints are ordered by their fields, so at any one point the ends come
 // before the starts, which is what keeps spans that merely touch apart. The serial number
 // identifies the span, and breaks ties.
@@ -29,24 +32,23 @@ pub type Tree<P: Ordered + Owned> {
   lowest_level: Int,
   highest_level: Int,
 }
+  // These are what keep each index in range, and each sum from overflowing.
+  where match root {
+    none => size == 0
+    some(node) => size == node.size()
+  },
+    0 <= height <= size,
+    -size <= lowest_level <= last_level <= highest_level <= size,
+    lowest_level <= 0 <= highest_level
   // It's balanced, and its totals are never stale.
-  claim match @root {
-    none => @height == 0
-      and @size == 0
-      and @last_level == 0
-      and @lowest_level == 0
-      and @highest_level == 0
-    some(node) => node.height_difference() <= 1
+  claim if @root is some(node) {
+    node.height_difference() <= 1
       and @height == max(node.left.height, node.right.height) + 1
-      and @size == node.left.size + 1 + node.right.size
       and @last_level == node.right_level() + node.right.last_level
       and @lowest_level == min(node.left.lowest_level, node.right_level() + node.right.lowest_level)
       and @highest_level
         == max(node.left.highest_level, node.right_level() + node.right.highest_level)
   }
-  claim 0 <= @height <= @size
-  claim -@size <= @lowest_level <= min(@last_level, 0)
-    and max(@last_level, 0) <= @highest_level <= @size
 
 type Node<P: Ordered + Owned> { left: Tree<P>, endpoint: Endpoint<P>, right: Tree<P> }
 
@@ -55,6 +57,8 @@ fn Node.right_gap(self) -> Int { @left.size + 1 }
 
 // The level of that gap.
 fn Node.right_level(self) -> Int { @left.last_level + @endpoint.level_change() }
+
+fn Node.size(self) -> Int { @right_gap() + @right.size }
 
 fn Node.height_difference(self) -> Int { (@left.height - @right.height).abs() }
 
@@ -66,12 +70,13 @@ pub fn Tree.empty() -> Tree<P> {
 
 // Makes a tree from a node whose two sides differ in height by at most 1.
 fn Tree.of(take node: Box<Node<P>>) -> Tree<P> {
-  require node.height_difference() <= 1
   claim result.items() == (old node).items()
+  claim result.size == (old node).size()
 
+  if node.height_difference() > 1 { panic("the tree is balanced") }
   Tree {
     height: max(node.left.height, node.right.height) + 1,
-    size: node.right_gap() + node.right.size,
+    size: Size.of(node.size()) else panic("`insert` checks that there's room"),
     last_level: node.right_level() + node.right.last_level,
     lowest_level: min(node.left.lowest_level, node.right_level() + node.right.lowest_level),
     highest_level: max(node.left.highest_level, node.right_level() + node.right.highest_level),
@@ -124,6 +129,7 @@ pub fn Tree.count_before(self, bound: Endpoint<P>) -> Int {
 pub fn Tree.level(self, gap: Int) -> Int {
   require 0 <= gap <= @size
   claim result == level_at(@items(), gap)
+  claim -@size <= result <= @size
 
   proof levels_split(self)
   node = @root else return 0
@@ -135,6 +141,7 @@ pub fn Tree.level(self, gap: Int) -> Int {
 pub fn Tree.peak(self, first: Int, last: Int) -> Int {
   require 0 <= first <= last <= @size
   claim is_peak(@items(), first, last, result)
+  claim -@size <= result <= @size
 
   proof totals_are_right(self)
   proof levels_split(self)
@@ -149,13 +156,14 @@ pub fn Tree.peak(self, first: Int, last: Int) -> Int {
 // Finds the first gap at or after `gap` whose level is at most `limit`.
 pub fn Tree.next_dip(self, gap: Int, limit: Int) -> Int? {
   require gap >= 0
-  require can_shift(limit, @size)
-  claim if result is some(found) { gap <= found <= @size and level_at(@items(), found) <= limit }
+  claim if result is some(found) { gap <= found <= @size }
+  claim if result is some(found) { level_at(@items(), found) <= limit }
   claim every other in gap..(result else @size + 1) { level_at(@items(), other) > limit }
 
   proof totals_are_right(self)
   proof levels_split(self)
   if gap > @size or @lowest_level > limit { return none }
+  if @highest_level <= limit { return gap }
   node = @root else return 0
   if node.left.next_dip(gap, limit) is some(found) { return found }
   middle = node.right_gap()
@@ -164,16 +172,14 @@ pub fn Tree.next_dip(self, gap: Int, limit: Int) -> Int? {
 
 // Finds the last gap at or before `gap` whose level is at most `limit`.
 pub fn Tree.previous_dip(self, gap: Int, limit: Int) -> Int? {
-  require can_shift(limit, @size)
-  claim if result is some(found) {
-    0 <= found <= min(gap, @size) and level_at(@items(), found) <= limit
-  }
-
+  claim if result is some(found) { 0 <= found <= gap and found <= @size }
+  claim if result is some(found) { level_at(@items(), found) <= limit }
   claim every other in (result else -1) + 1..=min(gap, @size) { level_at(@items(), other) > limit }
 
   proof totals_are_right(self)
   proof levels_split(self)
   if gap < 0 or @lowest_level > limit { return none }
+  if @highest_level <= limit { return min(gap, @size) }
   node = @root else return 0
   middle = node.right_gap()
   if node.right.previous_dip(gap - middle, limit - node.right_level()) is some(found) {
@@ -183,17 +189,15 @@ pub fn Tree.previous_dip(self, gap: Int, limit: Int) -> Int? {
   node.left.previous_dip(gap, limit)
 }
 
-// A search moves its limit by up to 1 for each endpoint that it passes, which mustn't overflow.
-fn can_shift(limit: Int, size: Size) -> Bool {
-  size - Int.max_value() <= limit <= Int.max_value() - size
-}
-
 pub fn Tree.insert(edit self, take endpoint: Endpoint<P>) {
   spec before = (old self).items()
   spec gap = (old self).count_before(old endpoint)
+  require @size < max_endpoints
   claim @items() == before[..gap] + [old endpoint] + before[gap..]
+  claim @size == old @size + 1
   claim old @height <= @height <= old @height + 1
   claim terminates
+  claim never panics except ["deep recursion"]
 
   var node = @take_root() else {
     self = Tree.of(Box.of(Node { left: Tree.empty(), endpoint, right: Tree.empty() }))
@@ -210,8 +214,10 @@ pub fn Tree.remove(edit self, index: Int) -> Endpoint<P> {
   spec before = (old self).items()
   require 0 <= index < @size
   claim result == before[index] and @items() == before[..index] + before[index + 1..]
+  claim @size == old @size - 1
   claim old @height - 1 <= @height <= old @height
   claim terminates
+  claim never panics except ["deep recursion"]
 
   var node = @take_root() else panic("the index is less than the tree's size")
   if index == node.left.size and node.right.size == 0 {
@@ -233,16 +239,16 @@ pub fn Tree.remove(edit self, index: Int) -> Endpoint<P> {
   removed
 }
 
-fn Tree.take_all(edit self) -> Tree<P> { replace(edit self, Tree.empty()) }
+inline fn Tree.take_all(edit self) -> Tree<P> { replace(edit self, Tree.empty()) }
 
-fn Tree.take_root(edit self) -> Box<Node<P>>? { @take_all().root }
+inline fn Tree.take_root(edit self) -> Box<Node<P>>? { @take_all().root }
 
 // Makes a tree from a node whose two sides differ in height by at most 2.
 fn rebalanced<P: Ordered + Owned>(take node: Box<Node<P>>) -> Tree<P> {
   spec taller = max((old node).left.height, (old node).right.height)
-  require node.height_difference() <= 2
   claim result.items() == (old node).items()
-  claim taller <= result.height <= taller + 1
+  claim result.size == (old node).size()
+  claim if (old node).height_difference() <= 2 { taller <= result.height <= taller + 1 }
   claim if (old node).height_difference() <= 1 { result.height == taller + 1 }
 
   if node.left.height > node.right.height + 1 {

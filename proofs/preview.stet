@@ -258,3 +258,38 @@ proof fn others_start_inside<P: Ordered + Copy + Owned>(
     has_both_ends(items_without(items, opened, closing), without(entries, entry))
   }
 }
+
+// Once a piece is added, the pieces hold each other span that starts before its end.
+proof fn pieces_hold_more<P: Ordered + Copy + Owned>(
+  items: [Endpoint<P>],
+  entries: [Entry<P>],
+  entry: Entry<P>,
+  begin: Int,
+  from: Int,
+  to: Int,
+  pieces: [Cluster<P>],
+  piece: Cluster<P>,
+) {
+  spec others = without(entries, entry)
+
+  require is_index_of(items, entries), 0 <= begin <= from < to <= items.size
+  require if begin < from {
+    every other in others {
+      if is_in_run(items, other.opening(), begin, from) { is_in_one(other.span, pieces) }
+    }
+  }
+
+  require every other in others {
+    if is_in_run(items, other.opening(), from, to) { is_within(other.span, piece.extent) }
+  }
+
+  claim every other in others {
+    if is_in_run(items, other.opening(), begin, to) { is_in_one(other.span, pieces + [piece]) }
+  } by {
+    has_both_ends(items, entries)
+    prove items.has(other.opening())
+    prove is_in_run(items, other.opening(), begin, to)
+      == (is_in_run(items, other.opening(), from, to)
+        or (begin < from and is_in_run(items, other.opening(), begin, from)))
+  }
+}

@@ -1,6 +1,6 @@
 #!/bin/sh
 # Adds the package to a new program that uses every call with several types of points, and checks
-# that the program passes its own proofs and runs. This script starts in the package's folder.
+# that the program passes its own proofs, can be released, and runs. It starts in the package's folder.
 set -eu
 
 package=$PWD
@@ -54,5 +54,8 @@ fn main() {
 END
 
 stet prove --thorough
-stet run src/main.stet > printed
+
+# A release proves more: every claim that a `must` line in the package rests on.
+stet release
+out/main > printed
 for _ in 1 2 3 4 5 6 7; do echo "[3, 2, 3, 2, 1, 2] 2 left right"; done | diff - printed
