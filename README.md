@@ -70,7 +70,7 @@ each key in a window where far more spans end than start. With a million spans a
   refused just when the table says, with that failure, and then changes nothing.
 - The map holds one key and two endpoints for each span that's in it, and none for a removed one.
 - The tree stays balanced, and every query or change ends without a panic, given enough stack and
-  memory, unless a map is added to 2^56 times.
+  memory, unless a map is added to 2^55 times.
 
 The proofs are checked for Int points, with Int or Text keys. rules.stet has their definitions.
 

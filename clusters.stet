@@ -92,7 +92,7 @@ pub fn SpanMap.get(self, key: K) -> Span<P>? { (try @entries.get(key)).span }
 // Adds a span under a key that isn't in use. It takes O(log n) time.
 pub fn SpanMap.add(edit self, take key: K, take start: P, take end: P) fails Refusal {
   claim terminates
-  claim never panics except ["deep recursion", out_of_serials]
+  claim never panics except ["deep recursion", tree.too_many]
   claim if (old self).get(old key) is not none {
     fails :duplicate_key
   } else if old start < old end {
@@ -121,20 +121,16 @@ pub fn SpanMap.add(edit self, take key: K, take start: P, take end: P) fails Ref
   if not is_span(start, end) { fail :invalid_span }
   proof serials_are_unique(self, key)
   entry = Entry { span: Span { start, end }, serial: @next_serial }
-  @next_serial = Size.of(@next_serial + 1) else out_of_serials()
-  prove @endpoints.size == 2 * @entries.size and @entries.size <= 1 << 48
+  @next_serial = Size.of(@next_serial + 1) else tree.too_many()
   add_endpoints(edit @endpoints, entry)
   @keys_by_serial[entry.serial] = key
   @entries[key] = entry
 }
 
-// At a million adds a second, this would take over 2,000 years.
-fn out_of_serials() -> never { panic("a map can't be added to more than 2^56 times") }
-
 // Gives a key's span a new start and end, which may be anywhere. It takes O(log n) time.
 pub fn SpanMap.resize(edit self, key: K, take start: P, take end: P) fails Refusal {
   claim terminates
-  claim never panics except ["deep recursion"]
+  claim never panics except ["deep recursion", tree.too_many]
   claim if (old self).get(key) is none {
     fails :unknown_key
   } else if old start < old end {
@@ -163,7 +159,7 @@ pub fn SpanMap.resize(edit self, key: K, take start: P, take end: P) fails Refus
 // Removes a key's span and returns it, or returns none if it has none. It takes O(log n) time.
 pub fn SpanMap.remove(edit self, key: K) -> Span<P>? {
   claim terminates
-  claim never panics except ["deep recursion"]
+  claim never panics except ["deep recursion", tree.too_many]
   claim result == (old self).get(key) and @get(key) is none
   claim if result is none { identical(self, old self) } else { @size() == (old self).size() - 1 }
   claim every other: K { other == key or @get(other) == (old self).get(other) }
@@ -516,7 +512,6 @@ fn add_endpoints<P: Ordered + Copy + Owned>(edit endpoints: Tree<P>, entry: Entr
 
   claim endpoints.size == old endpoints.size + 2
 
-  if endpoints.size > tree.max_endpoints - 2 { panic("a Map holds far fewer than 2^55 spans") }
   endpoints.insert(entry.opening())
   endpoints.insert(entry.closing())
 }

@@ -8,8 +8,11 @@
 
 part proofs/tree
 
-// The most that a Size can count, which is far more than memory holds.
-pub const max_endpoints = 1 << 56
+// A balanced tree that a Size can count is never taller, so this limits each recursion's depth.
+const max_height = 113
+
+// It takes 2^55 adds to outgrow a Size, which is over 1,000 years at a million a second.
+pub fn too_many() -> never { panic("a count has passed 2^56") }
 
 // One end of a span. Endpoints are ordered by their fields, so at any one point the ends come
 // before the starts, which is what keeps spans that merely touch apart. The serial number
@@ -35,9 +38,10 @@ pub type Tree<P: Ordered + Owned> {
   // These are what keep each index in range, and each sum from overflowing.
   where match root {
     none => size == 0
-    some(node) => size == node.size()
+    some(node) => size == node.size() and node.left.height < height and node.right.height < height
   },
     0 <= height <= size,
+    height <= max_height,
     -size <= lowest_level <= last_level <= highest_level <= size,
     lowest_level <= 0 <= highest_level
   // It's balanced, and its totals are never stale.
@@ -73,10 +77,13 @@ fn Tree.of(take node: Box<Node<P>>) -> Tree<P> {
   claim result.items() == (old node).items()
   claim result.size == (old node).size()
 
-  if node.height_difference() > 1 { panic("the tree is balanced") }
+  size = Size.of(node.size()) else too_many()
+  height = max(node.left.height, node.right.height) + 1
+  proof node_is_shallow(node)
+  if node.height_difference() > 1 or height > max_height { panic("the tree is balanced") }
   Tree {
-    height: max(node.left.height, node.right.height) + 1,
-    size: Size.of(node.size()) else panic("`insert` checks that there's room"),
+    height,
+    size,
     last_level: node.right_level() + node.right.last_level,
     lowest_level: min(node.left.lowest_level, node.right_level() + node.right.lowest_level),
     highest_level: max(node.left.highest_level, node.right_level() + node.right.highest_level),
@@ -88,6 +95,7 @@ fn Tree.of(take node: Box<Node<P>>) -> Tree<P> {
 pub fn Tree.get(self, index: Int) -> read Endpoint<P> {
   require 0 <= index < @size
   claim result == @items()[index]
+  decreases @height
 
   node = @root else panic("the index is less than the tree's size")
   if index < node.left.size { return node.left.get(index) }
@@ -103,6 +111,7 @@ fn Tree.has_starts(self) -> Bool { @last_level > -@size }
 pub fn Tree.collect_starts(self, first: Int, last: Int, edit serials: List<Int>) {
   require first >= 0
   claim serials == old serials + starts_between(@items(), first, last).map(item => item.serial)
+  decreases @height
 
   proof starts_split(self, first, last)
   if last <= 0 or first >= @size or not @has_starts() { return }
@@ -117,6 +126,7 @@ pub fn Tree.collect_starts(self, first: Int, last: Int, edit serials: List<Int>)
 pub fn Tree.count_before(self, bound: Endpoint<P>) -> Int {
   claim 0 <= result <= @size
   claim if is_ordered(@items()) { is_gap_for(@items(), bound, result) }
+  decreases @height
 
   node = @root else return 0
   if node.endpoint < bound {
@@ -130,6 +140,7 @@ pub fn Tree.level(self, gap: Int) -> Int {
   require 0 <= gap <= @size
   claim result == level_at(@items(), gap)
   claim -@size <= result <= @size
+  decreases @height
 
   proof levels_split(self)
   node = @root else return 0
@@ -142,6 +153,7 @@ pub fn Tree.peak(self, first: Int, last: Int) -> Int {
   require 0 <= first <= last <= @size
   claim is_peak(@items(), first, last, result)
   claim -@size <= result <= @size
+  decreases @height
 
   proof totals_are_right(self)
   proof levels_split(self)
@@ -159,6 +171,7 @@ pub fn Tree.next_dip(self, gap: Int, limit: Int) -> Int? {
   claim if result is some(found) { gap <= found <= @size }
   claim if result is some(found) { level_at(@items(), found) <= limit }
   claim every other in gap..(result else @size + 1) { level_at(@items(), other) > limit }
+  decreases @height
 
   proof totals_are_right(self)
   proof levels_split(self)
@@ -175,6 +188,7 @@ pub fn Tree.previous_dip(self, gap: Int, limit: Int) -> Int? {
   claim if result is some(found) { 0 <= found <= gap and found <= @size }
   claim if result is some(found) { level_at(@items(), found) <= limit }
   claim every other in (result else -1) + 1..=min(gap, @size) { level_at(@items(), other) > limit }
+  decreases @height
 
   proof totals_are_right(self)
   proof levels_split(self)
@@ -192,21 +206,23 @@ pub fn Tree.previous_dip(self, gap: Int, limit: Int) -> Int? {
 pub fn Tree.insert(edit self, take endpoint: Endpoint<P>) {
   spec before = (old self).items()
   spec gap = (old self).count_before(old endpoint)
-  require @size < max_endpoints
   claim @items() == before[..gap] + [old endpoint] + before[gap..]
   claim @size == old @size + 1
   claim old @height <= @height <= old @height + 1
   claim terminates
-  claim never panics except ["deep recursion"]
+  claim never panics except ["deep recursion", too_many]
+  decreases @height
 
   var node = @take_root() else {
     self = Tree.of(Box.of(Node { left: Tree.empty(), endpoint, right: Tree.empty() }))
     return
   }
 
-  // allow(deep-input): the tree is balanced, so it's less than 50 levels deep.
+  prove node.height_difference() <= 1 and node.taller_side() == old @height - 1
   if node.endpoint < endpoint { node.right.insert(endpoint) } else { node.left.insert(endpoint) }
-  self = rebalanced(node)
+  prove node.height_difference() <= 2 and old @height - 1 <= node.taller_side() <= old @height
+  prove node.height_difference() <= 1 or node.taller_side() == old @height
+  @put_root(node)
 }
 
 // Removes and returns the endpoint that has `index` others before it.
@@ -217,7 +233,8 @@ pub fn Tree.remove(edit self, index: Int) -> Endpoint<P> {
   claim @size == old @size - 1
   claim old @height - 1 <= @height <= old @height
   claim terminates
-  claim never panics except ["deep recursion"]
+  claim never panics except ["deep recursion", too_many]
+  decreases @height
 
   var node = @take_root() else panic("the index is less than the tree's size")
   if index == node.left.size and node.right.size == 0 {
@@ -225,8 +242,8 @@ pub fn Tree.remove(edit self, index: Int) -> Endpoint<P> {
     return take node.endpoint
   }
 
+  prove node.height_difference() <= 1 and node.taller_side() == old @height - 1
   removed = if index < node.left.size {
-    // allow(deep-input): the tree is balanced, so it's less than 50 levels deep.
     node.left.remove(index)
   } else if index > node.left.size {
     node.right.remove(index - node.right_gap())
@@ -235,7 +252,9 @@ pub fn Tree.remove(edit self, index: Int) -> Endpoint<P> {
     replace(edit node.endpoint, successor)
   }
 
-  self = rebalanced(node)
+  prove node.height_difference() <= 2 and old @height - 2 <= node.taller_side() <= old @height - 1
+  prove node.height_difference() <= 1 or node.taller_side() == old @height - 1
+  @put_root(node)
   removed
 }
 
@@ -243,12 +262,20 @@ inline fn Tree.take_all(edit self) -> Tree<P> { replace(edit self, Tree.empty())
 
 inline fn Tree.take_root(edit self) -> Box<Node<P>>? { @take_all().root }
 
+// Puts back the root that was taken, once one of its sides has gained or lost an endpoint.
+inline fn Tree.put_root(edit self, take node: Box<Node<P>>) {
+  if node.height_difference() > 2 { panic("one endpoint moves a side's height by at most 1") }
+  self = rebalanced(node)
+}
+
 // Makes a tree from a node whose two sides differ in height by at most 2.
 fn rebalanced<P: Ordered + Owned>(take node: Box<Node<P>>) -> Tree<P> {
-  spec taller = max((old node).left.height, (old node).right.height)
+  spec taller = (old node).taller_side()
+  require node.height_difference() <= 2
+  claim never panics except [too_many]
   claim result.items() == (old node).items()
   claim result.size == (old node).size()
-  claim if (old node).height_difference() <= 2 { taller <= result.height <= taller + 1 }
+  claim taller <= result.height <= taller + 1
   claim if (old node).height_difference() <= 1 { result.height == taller + 1 }
 
   if node.left.height > node.right.height + 1 {
@@ -303,6 +330,8 @@ pub spec fn Tree.items(self) -> [Endpoint<P>] {
   node = @root else return []
   node.left.items() + [node.endpoint] + node.right.items()
 }
+
+spec fn Node.taller_side(self) -> Int { max(@left.height, @right.height) }
 
 spec fn Node.items(self) -> [Endpoint<P>] { @left.items() + [@endpoint] + @right.items() }
 

@@ -121,3 +121,46 @@ proof fn starts_split<P: Ordered + Owned>(tree: Tree<P>, first: Int, last: Int) 
     starts_of_join(node.left.items() + [node.endpoint], node.right.items(), first, last)
   }
 }
+
+spec fn power_of_two(exponent: Int) -> Int {
+  claim result >= 1
+  decreases max(exponent, 0)
+
+  if exponent <= 0 { 1 } else { 2 * power_of_two(exponent - 1) }
+}
+
+proof fn powers_grow(smaller: Int, larger: Int) {
+  require smaller <= larger
+  claim power_of_two(smaller) <= power_of_two(larger)
+  decreases larger - smaller
+
+  if smaller < larger { powers_grow(smaller, larger - 1) }
+}
+
+// A tree's size at least doubles with every two levels, so its height is O(log n).
+pub proof fn height_is_logarithmic<P: Ordered + Owned>(tree: Tree<P>) {
+  claim power_of_two(tree.height / 2) <= tree.size + 1
+
+  if tree.root is some(node) {
+    height_is_logarithmic(node.left)
+    height_is_logarithmic(node.right)
+
+    // Each side is at most two levels shorter than the whole.
+    powers_grow(tree.height / 2 - 1, node.left.height / 2)
+    powers_grow(tree.height / 2 - 1, node.right.height / 2)
+  }
+}
+
+proof fn node_is_shallow<P: Ordered + Owned>(node: Node<P>) {
+  claim if node.height_difference() <= 1 and node.size() <= (1 << 56) {
+    node.left.height < max_height and node.right.height < max_height
+  }
+
+  if node.height_difference() <= 1 and node.taller_side() >= max_height {
+    height_is_logarithmic(node.left)
+    height_is_logarithmic(node.right)
+    powers_grow(56, node.left.height / 2)
+    powers_grow(56, node.right.height / 2)
+    prove power_of_two(56) == 1 << 56
+  }
+}

@@ -9,7 +9,11 @@ trap 'rm -rf "$work"' EXIT
 cd "$work"
 stet new app tool empty
 cd app
-stet add "$package" local/clusters
+stet add "$package" local/clusters > added 2>&1 || { cat added; exit 1; }
+
+# Its explicit panics are ruled out by claims, and a user should be warned of nothing else.
+grep 'calls of `panic`' added
+if grep -E 'unproved|may not terminate' added; then exit 1; fi
 
 cat > src/main.stet <<'END'
 import local/clusters { SpanMap }
