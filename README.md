@@ -69,6 +69,7 @@ each key in a window where far more spans end than start. With a million spans a
 - A change does what it says to its own span and to `size()`, and leaves the other spans alone. It's
   refused just when the table says, with that failure, and then changes nothing.
 - The map holds one key and two endpoints for each span that's in it, and none for a removed one.
+- With Int keys, a call takes O(log n) steps, and that many more for each cluster or key it lists.
 - The tree stays balanced, and every query or change ends without a panic, given enough stack and
   memory, unless a map is added to 2^55 times.
 
@@ -76,7 +77,7 @@ The proofs are checked for Int points, with Int or Text keys. rules.stet has the
 
 ## What's only tested
 - Other types of points and keys, and the handling of NaN.
-- The costs above, which are measured.
+- The times above, which are measured.
 
 The tests compare the package with a plain list that follows chains one overlap at a time, for Int,
 float, Text, Moment, tuple and record points, and with a sweep over a million spans.
