@@ -239,6 +239,9 @@ pub fn Tree.insert(edit self, take endpoint: Endpoint<P>) {
 
   prove node.height_difference() <= 1 and node.taller_side() == old @height - 1
   if node.endpoint < endpoint { node.right.insert(endpoint) } else { node.left.insert(endpoint) }
+
+  // A user who relies on these claims for Text points needs this step, though Int points don't.
+  prove node.items() == before[..gap] + [old endpoint] + before[gap..]
   prove node.height_difference() <= 2 and old @height - 1 <= node.taller_side() <= old @height
   prove node.height_difference() <= 1 or node.taller_side() == old @height
   @put_root(node)
