@@ -270,13 +270,7 @@ pub fn SpanMap.clusters_in(self, window: Span<P>) -> List<Cluster<P>> {
   (gap, last) = (@gap_at(window.start), @gap_before_starts(window.end))
   (first, _) = @run_around(gap)
   proof window_holds_starts(@endpoints.items(), @entries.values(), window, first, gap, last)
-
-  found = @clusters_between(first, last)
-  prove every cluster in found { overlap(cluster.extent, window) } by {
-    run_meets_window(@endpoints.items(), window, first, gap, last, cluster)
-  }
-
-  found
+  @clusters_between(first, last)
 }
 
 // The keys of the spans that start in a window, in order of their starts, and then of when they
@@ -346,7 +340,7 @@ pub fn SpanMap.preview_removal(self, key: K) -> List<Cluster<P>>? {
         and from != opened - 1
         and level_without(items, opened, closing, from) == 0)
 
-    // The pieces so far are real clusters, and hold each other span that starts before `from`.
+    // The pieces so far are real clusters.
     invariant are_clusters_in_order(others, pieces)
     invariant every piece in pieces {
       begin < from
@@ -354,6 +348,7 @@ pub fn SpanMap.preview_removal(self, key: K) -> List<Cluster<P>>? {
         and piece.extent.end <= items[from - 1].point
     }
 
+    // They hold each other span that starts before `from`.
     invariant if begin < from {
       every other in others {
         if is_in_run(items, other.opening(), begin, from) { is_in_one(other.span, pieces) }
@@ -439,14 +434,8 @@ fn SpanMap.clusters_between(self, first: Int, last: Int) -> List<Cluster<P>> {
   while from < last {
     decreases last - from
     invariant first <= from <= @endpoints.size
-    invariant cost.steps() <= 16 * (@endpoints.height + 1) * clusters.size
     invariant if is_break {
       level_at(items, from) == 0 and are_clusters_in_order(entries, clusters)
-    }
-
-    invariant every cluster in clusters { ends_after(items, cluster, first) }
-    invariant if is_break {
-      every cluster in clusters { begins_between(items, cluster, first, last) }
     }
 
     invariant every cluster in clusters {

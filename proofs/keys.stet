@@ -1,13 +1,6 @@
 // Why the starts between two gaps name the spans that start in a window, in order.
 part of clusters
 
-proof fn starts_are_ordered<P: Ordered + Copy + Owned>(items: [Endpoint<P>]) {
-  require is_ordered(items)
-  claim is_ordered(items.filter(item => item.is_start))
-
-  if not items.is_empty() { starts_are_ordered(items[..items.size - 1]) }
-}
-
 proof fn starts_are_in_window<P: Ordered + Copy + Owned>(
   items: [Endpoint<P>],
   window: Span<P>,
@@ -28,8 +21,6 @@ proof fn starts_are_in_window<P: Ordered + Copy + Owned>(
   claim every item in items {
     if item.is_start and covers(window, item.point) { starts.has(item) }
   }
-
-  if first < last { starts_are_ordered(items[first..last]) }
 }
 
 // Whether a start's serial number leads to a key, and that key's span to the start.

@@ -112,10 +112,6 @@ proof fn rest_is_indexed<P: Ordered + Copy + Owned>(
 
   spec rest = items_without(items, opened, closing)
   claim is_index_of(rest, without(entries, entry))
-
-  prove every endpoint: Endpoint<P> {
-    rest.count_of(endpoint) == without(entries, entry).count(each => each.has(endpoint))
-  }
 }
 
 proof fn level_is_lowered<P: Ordered + Copy + Owned>(
@@ -287,9 +283,5 @@ proof fn pieces_hold_more<P: Ordered + Copy + Owned>(
     if is_in_run(items, other.opening(), begin, to) { is_in_one(other.span, pieces + [piece]) }
   } by {
     has_both_ends(items, entries)
-    prove items.has(other.opening())
-    prove is_in_run(items, other.opening(), begin, to)
-      == (is_in_run(items, other.opening(), from, to)
-        or (begin < from and is_in_run(items, other.opening(), begin, from)))
   }
 }

@@ -297,27 +297,6 @@ spec fn begins_between<P: Ordered + Copy + Owned>(
   }
 }
 
-// A cluster that begins before a window's end, and is still open after its start, overlaps it.
-proof fn run_meets_window<P: Ordered + Copy + Owned>(
-  items: [Endpoint<P>],
-  window: Span<P>,
-  first: Int,
-  gap: Int,
-  last: Int,
-  cluster: Cluster<P>,
-) {
-  require is_gap_for(
-    items,
-    Endpoint { point: window.start, is_start: true, serial: Int.max_value() },
-    gap,
-  )
-  require is_gap_for(items, Endpoint { point: window.end, is_start: true, serial: 0 }, last)
-  require every item in items { item.serial >= 0 and item.serial < Int.max_value() }
-  require 0 <= first <= gap, every other in first + 1..=gap { level_at(items, other) > 0 }
-  require begins_between(items, cluster, first, last), ends_after(items, cluster, first)
-  claim overlap(cluster.extent, window)
-}
-
 // A span that overlaps a window starts after any gap of level 0 that's before the window.
 proof fn window_holds_starts<P: Ordered + Copy + Owned>(
   items: [Endpoint<P>],

@@ -158,9 +158,6 @@ proof fn node_is_shallow<P: Ordered + Owned>(node: Node<P>) {
 
   if node.height_difference() <= 1 and node.taller_side() >= max_height {
     height_is_logarithmic(node.left)
-    height_is_logarithmic(node.right)
     powers_grow(56, node.left.height / 2)
-    powers_grow(56, node.right.height / 2)
-    prove power_of_two(56) == 1 << 56
   }
 }
