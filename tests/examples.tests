@@ -1,4 +1,4 @@
-import clusters { Cluster, Span, SpanMap }
+import clusters { Cluster, Refusal, Span, SpanMap }
 
 // Makes a map whose keys are the spans' positions in the list.
 fn map_of<P: Ordered + Copy + Owned>(spans: [(P, P)]) -> SpanMap<Int, P> {
@@ -90,6 +90,20 @@ test "a refused change changes nothing" {
   expect map.resize(1, 5, 6) fails :unknown_key
   expect map.remove(1) is none
   expect map.size() == 1 and map.get(0) == Span { start: 1, end: 3 } and map.depth_at(2) == 1
+}
+
+test "if both the key and the span are wrong, the refusal names the key" {
+  var map = map_of([(1, 3)])
+  expect map.add(0, 2, 1) fails :duplicate_key
+  expect map.resize(1, 2, 1) fails :unknown_key
+}
+
+test "each refusal says what was wrong" {
+  expect Refusal.all.map(refusal => "{refusal}") == [
+    "there's already a span with that key",
+    "there's no span with that key",
+    "a span has to start before it ends",
+  ]
 }
 
 test "a NaN is never stored, and no span is open at one" {
