@@ -69,16 +69,14 @@ each key in a window where far more spans end than start. With a million spans a
 - A change does what it says to its own span and to `size()`, and leaves the other spans alone. It's
   refused just when the table says, with that failure, and then changes nothing.
 - The map holds one key and two endpoints for each span that's in it, and none for a removed one.
-- The tree stays balanced. Each change or search of it takes O(log n) steps, and at most that many
-  more for each cluster or key that it lists.
+- The tree stays balanced, so its height is O(log n).
 - Each change or search ends, and doesn't panic.
 
 rules.stet has the definitions that those use.
 
 ### Where the proofs stop
-- They're checked for Int points, with Int or Text keys, and the steps for Int keys alone.
-- A count of steps takes each call of a hash map to cost the size of its key, so it leaves out the
-  times when one grows. Those maps keep the room that they once needed.
+- They're checked for Int points, with Int or Text keys.
+- They count what the map holds, and not bytes. Its hash maps keep the room that they once needed.
 - A call can still run out of memory or stack, though no recursion goes past 113 levels. It also
   panics if a count passes 2^56, which takes at least 2^55 adds.
 - `stet add` reports no unproved guards or loops, but does report calls of `panic`. One is for that
@@ -90,10 +88,8 @@ rules.stet has the definitions that those use.
 ## What's only tested
 - Other types of points and keys, and the handling of NaN. Int, float, Text, Moment, tuple and
   record points are compared with a plain list that follows chains one overlap at a time.
-- Real times. test/costs.stet fails if a call gets 40 times slower in a map that's 512 times larger,
-  and test/large.stet compares a million spans with a sweep.
+- The costs above. test/costs.stet fails if a call with a short answer gets 40 times slower in a map
+  that's 512 times larger. The cost of each item in a long list is only measured, by
+  test/large.stet, which also compares a million spans with a sweep.
 - That a program with those types of points passes its own proofs and can be released
   (test/importer.sh), and that one with Text points can rely on the claims (test/claimant.sh).
-
-Listing a cluster's members at O(1) each rests on a proved limit for the walk through the tree, but
-isn't claimed of `keys_starting_in` itself.

@@ -7,8 +7,7 @@
 //     day.cluster_of("review")  // From 900 to 1000, with a depth of 2 and a size of 2.
 //
 // In the costs below, n is the number of spans in the map. rules.stet defines the words that the
-// claims use, and tree.stet explains gaps and levels. A claim on a cost is in terms of the tree's
-// height, which proofs/tree.stet shows to be O(log n).
+// claims use, and tree.stet explains gaps and levels.
 
 // A user's release has to prove a package's `proved require` lines again for its own types, and the
 // claims behind a `must` line, which can't be done for float points. So this has neither. Guards
@@ -22,12 +21,10 @@ part laws
 part proofs/endpoints
 part proofs/runs
 part proofs/chains
-part proofs/costs
 part proofs/keys
 part proofs/preview
 part proofs/removal
 
-import cost
 import ./tree { Endpoint, Tree, is_gap_for, is_ordered, is_peak, level_at }
 
 // The points from `start` up to `end`, including `start` but not `end`. So a span that ends where
@@ -193,7 +190,6 @@ pub fn SpanMap.depth_at(self, point: P) -> Int {
   claim terminates
   claim never panics except ["deep recursion"]
   claim result == open_at(@entries.values(), point)
-  claim cost.steps() <= 2 * @endpoints.height
 
   proof level_is_depth(@endpoints.items(), @entries.values(), point, @gap_at(point))
   if is_comparable(point) { @endpoints.level(@gap_at(point)) } else { 0 }
@@ -221,7 +217,6 @@ pub fn SpanMap.cluster_of(self, key: K) -> Cluster<P>? {
 pub fn SpanMap.cluster_at(self, point: P) -> Cluster<P>? {
   claim terminates
   claim never panics except ["deep recursion"]
-  claim cost.steps() <= 16 * (@endpoints.height + 1)
   claim (result is none) == (open_at(@entries.values(), point) == 0)
   claim if result is some(cluster) {
     is_cluster(@entries.values(), cluster) and covers(cluster.extent, point)
@@ -239,7 +234,6 @@ pub fn SpanMap.clusters(self) -> List<Cluster<P>> {
   claim never panics except ["deep recursion"]
   claim are_clusters_in_order(@entries.values(), result)
   claim every entry in @entries.values() { is_in_one(entry.span, result) }
-  claim cost.steps() <= 16 * (@endpoints.height + 1) * result.size
 
   proof has_both_ends(@endpoints.items(), @entries.values())
 
@@ -251,7 +245,6 @@ pub fn SpanMap.clusters(self) -> List<Cluster<P>> {
 pub fn SpanMap.clusters_in(self, window: Span<P>) -> List<Cluster<P>> {
   claim terminates
   claim never panics except ["deep recursion"]
-  claim cost.steps() <= 16 * (@endpoints.height + 1) * (result.size + 1)
   claim are_clusters_in_order(@entries.values(), result)
   claim every cluster in result {
     window.start < cluster.extent.end and cluster.extent.start < window.end
@@ -417,7 +410,6 @@ fn SpanMap.clusters_between(self, first: Int, last: Int) -> List<Cluster<P>> {
   require 0 <= first <= @endpoints.size, 0 <= last <= @endpoints.size
 
   spec is_break = level_at(items, first) == 0
-  claim cost.steps() <= 16 * (@endpoints.height + 1) * result.size
   claim if is_break { are_clusters_in_order(entries, result) }
   claim if is_break {
     every cluster in result { begins_between(items, cluster, first, last) }

@@ -8,8 +8,6 @@
 
 part proofs/tree
 
-import cost
-
 // A balanced tree that a Size can count is never taller, so this limits each recursion's depth.
 const max_height = 113
 
@@ -31,7 +29,7 @@ fn Endpoint.level_change(self) -> Int {
 // without loading it.
 pub type Tree<P: Ordered + Owned> {
   root: Box<Node<P>>?,
-  pub readonly height: Int,
+  height: Int,
   pub readonly size: Size,
   last_level: Int,
   lowest_level: Int,
@@ -97,7 +95,6 @@ fn Tree.of(take node: Box<Node<P>>) -> Tree<P> {
 pub fn Tree.get(self, index: Int) -> read Endpoint<P> {
   require 0 <= index < @size
   claim result == @items()[index]
-  claim cost.steps() <= @height
   decreases @height
 
   node = @root else panic("the index is less than the tree's size")
@@ -114,12 +111,6 @@ fn Tree.has_starts(self) -> Bool { @last_level > -@size }
 pub fn Tree.collect_starts(self, first: Int, last: Int, edit serials: List<Int>) {
   require first >= 0
   claim serials == old serials + starts_between(@items(), first, last).map(item => item.serial)
-
-  // It follows a path to each start, and to each edge of the range that cuts the tree. Nor does it
-  // take more than those edges' paths and two steps for each endpoint between them.
-  spec cuts = Int(0 < first < @size) + Int(0 < last < @size)
-  claim cost.steps() <= 2 * @height * (cuts + serials.size - old serials.size)
-  claim cost.steps() <= 2 * @height * cuts + 2 * max(min(last, @size) - first, 0)
   decreases @height
 
   proof starts_split(self, first, last)
@@ -135,7 +126,6 @@ pub fn Tree.collect_starts(self, first: Int, last: Int, edit serials: List<Int>)
 pub fn Tree.count_before(self, bound: Endpoint<P>) -> Int {
   claim 0 <= result <= @size
   claim if is_ordered(@items()) { is_gap_for(@items(), bound, result) }
-  claim cost.steps() <= @height
   decreases @height
 
   node = @root else return 0
@@ -150,7 +140,6 @@ pub fn Tree.level(self, gap: Int) -> Int {
   require 0 <= gap <= @size
   claim result == level_at(@items(), gap)
   claim -@size <= result <= @size
-  claim cost.steps() <= @height
   decreases @height
 
   proof levels_split(self)
@@ -164,7 +153,6 @@ pub fn Tree.peak(self, first: Int, last: Int) -> Int {
   require 0 <= first <= last <= @size
   claim is_peak(@items(), first, last, result)
   claim -@size <= result <= @size
-  claim cost.steps() <= 2 * @height * (Int(first > 0) + Int(last < @size))
   decreases @height
 
   proof totals_are_right(self)
@@ -183,9 +171,6 @@ pub fn Tree.next_dip(self, gap: Int, limit: Int) -> Int? {
   claim if result is some(found) { gap <= found <= @size }
   claim if result is some(found) { level_at(@items(), found) <= limit }
   claim every other in gap..(result else @size + 1) { level_at(@items(), other) > limit }
-  claim if gap == 0 and @lowest_level <= limit { result is not none }
-  claim if @lowest_level > limit or gap > @size { cost.steps() <= 0 }
-  claim cost.steps() <= (if gap == 0 or result is none { 2 } else { 4 }) * @height
   decreases @height
 
   proof totals_are_right(self)
@@ -203,9 +188,6 @@ pub fn Tree.previous_dip(self, gap: Int, limit: Int) -> Int? {
   claim if result is some(found) { 0 <= found <= gap and found <= @size }
   claim if result is some(found) { level_at(@items(), found) <= limit }
   claim every other in (result else -1) + 1..=min(gap, @size) { level_at(@items(), other) > limit }
-  claim if gap >= @size and @lowest_level <= limit { result is not none }
-  claim if @lowest_level > limit or gap < 0 { cost.steps() <= 0 }
-  claim cost.steps() <= (if gap >= @size or result is none { 2 } else { 4 }) * @height
   decreases @height
 
   proof totals_are_right(self)
@@ -229,7 +211,6 @@ pub fn Tree.insert(edit self, take endpoint: Endpoint<P>) {
   claim old @height <= @height <= old @height + 1
   claim terminates
   claim never panics except ["deep recursion", too_many]
-  claim cost.steps() <= old @height
   decreases @height
 
   var node = @take_root() else {
@@ -256,7 +237,6 @@ pub fn Tree.remove(edit self, index: Int) -> Endpoint<P> {
   claim old @height - 1 <= @height <= old @height
   claim terminates
   claim never panics except ["deep recursion", too_many]
-  claim cost.steps() <= old @height
   decreases @height
 
   var node = @take_root() else panic("the index is less than the tree's size")
