@@ -281,7 +281,5 @@ proof fn pieces_hold_more<P: Ordered + Copy + Owned>(
 
   claim every other in others {
     if is_in_run(items, other.opening(), begin, to) { is_in_one(other.span, pieces + [piece]) }
-  } by {
-    has_both_ends(items, entries)
   }
 }
