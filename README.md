@@ -77,7 +77,7 @@ rules.stet has the definitions that those use.
 ### Where the proofs stop
 - They're checked for Int points, with Int or Text keys.
 - They count what the map holds, and not bytes. Its hash maps keep the room that they once needed.
-- A call can still run out of memory or stack, though no recursion goes past 113 levels. It also
+- A call can still run out of memory or stack, though the tree has at most 113 levels. It also
   panics if a count passes 2^56, which takes at least 2^55 adds.
 - `stet add` reports no unproved guards or loops, but does report calls of `panic`. One is for that
   count. The others check the package's own bookkeeping as it runs, and are proved unreachable for
