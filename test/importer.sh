@@ -22,6 +22,13 @@ data Version { major: Int, minor: Int }
 
 Version is Ordered
 
+// This claim has nothing to do with the package.
+fn columns(depth: Int) -> Int {
+  claim result >= 1
+
+  max(depth, 1)
+}
+
 // Takes four points in ascending order.
 fn report<P: Ordered + Copy + Owned>(a: P, b: P, c: P, d: P) {
   var map = SpanMap<Text, P>.new()
@@ -32,7 +39,7 @@ fn report<P: Ordered + Copy + Owned>(a: P, b: P, c: P, d: P) {
   window = map.get("bridge") else panic("it was added")
   counts = [
     map.size(),
-    map.depth_at(c),
+    columns(map.depth_at(c)),
     map.cluster_of("left")?.size else 0,
     map.cluster_at(b)?.depth else 0,
     map.clusters_in(window).size,
