@@ -1,6 +1,8 @@
 #!/bin/sh
 # Adds the package to a new program that uses every call with several types of points, and checks
-# that the program passes its own proofs, can be released, and runs. It starts in the package's folder.
+# that the program passes its own proofs, can be released, and runs. None of its claims rests on the
+# package's, so it mustn't be made to prove any of those, some of which are false for a point that
+# can hold a NaN. This script starts in the package's folder.
 set -eu
 
 package=$PWD
@@ -16,7 +18,7 @@ grep 'calls of `panic`' added
 if grep -E 'unproved|may not terminate' added; then exit 1; fi
 
 cat > src/main.stet <<'END'
-import local/clusters { SpanMap }
+import local/clusters { Span, SpanMap }
 
 data Version { major: Int, minor: Int }
 
@@ -29,25 +31,48 @@ fn columns(depth: Int) -> Int {
   max(depth, 1)
 }
 
+// These claims are on a type that holds a map, and on the functions that make each call.
+type Track<P: Ordered + Copy + Owned> { map: SpanMap<Text, P>, edits: Int }
+  claim @edits >= 0
+
+fn Track.lay_out(edit self, a: P, b: P, c: P, d: P) {
+  claim if succeeds { @edits == old @edits + 4 }
+
+  @map.add("left", a, b)
+  @map.add("right", c, d)
+  @map.add("bridge", a, b)
+  @map.resize("bridge", a, d)
+  @edits += 4
+}
+
+fn Track.counts(self, b: P, c: P, window: Span<P>) -> List<Int> {
+  claim result.size == 6
+
+  [
+    @map.size(),
+    columns(@map.depth_at(c)),
+    @map.cluster_of("left")?.size else 0,
+    @map.cluster_at(b)?.depth else 0,
+    @map.clusters_in(window).size,
+    @map.preview_removal("bridge")?.size else 0,
+  ]
+}
+
+fn Track.split(edit self, window: Span<P>) -> Text {
+  claim @edits == old @edits + 1
+
+  _ = @map.remove("bridge")
+  @edits += 1
+  "{@map.clusters().size} {@map.keys_starting_in(window).join(" ")}"
+}
+
 // Takes four points in ascending order.
 fn report<P: Ordered + Copy + Owned>(a: P, b: P, c: P, d: P) {
-  var map = SpanMap<Text, P>.new()
-  map.add("left", a, b)
-  map.add("right", c, d)
-  map.add("bridge", a, b)
-  map.resize("bridge", a, d)
-  window = map.get("bridge") else panic("it was added")
-  counts = [
-    map.size(),
-    columns(map.depth_at(c)),
-    map.cluster_of("left")?.size else 0,
-    map.cluster_at(b)?.depth else 0,
-    map.clusters_in(window).size,
-    map.preview_removal("bridge")?.size else 0,
-  ]
-
-  _ = map.remove("bridge")
-  Console.print("{counts} {map.clusters().size} {map.keys_starting_in(window).join(" ")}")
+  var track = Track<P> { map: SpanMap.new(), edits: 0 }
+  track.lay_out(a, b, c, d)
+  window = track.map.get("bridge") else panic("it was added")
+  counts = track.counts(b, c, window)
+  Console.print("{counts} {track.split(window)}")
 }
 
 fn version(major: Int, minor: Int) -> Version { Version { major, minor } }
@@ -59,6 +84,7 @@ fn main() {
   report<Text>("a", "ab", "b", "c")
   report((1, 5), (1, 9), (2, 0), (2, 1))
   report<(Text, F64)>(("x", 5.0), ("x", 9.0), ("y", 0.0), ("y", 1.0))
+  report<List<F64>>([], [0.0], [0.0, 0.5], [1.0])
   report(noon, noon + 1h, noon + 2h, noon + 3h)
   report(version(1, 9), version(1, 10), version(2, 0), version(2, 1))
 }
@@ -69,4 +95,4 @@ stet prove --thorough
 # A release proves more: every claim that a `must` line in the package rests on.
 stet release
 out/main > printed
-for _ in 1 2 3 4 5 6 7; do echo "[3, 2, 3, 2, 1, 2] 2 left right"; done | diff - printed
+for _ in 1 2 3 4 5 6 7 8; do echo "[3, 2, 3, 2, 1, 2] 2 left right"; done | diff - printed
