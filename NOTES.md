@@ -18,7 +18,8 @@
 7. Nothing of a removed span is kept, so a rolling window of spans doesn't grow.
 8. Listing the keys in a window never means walking through the spans that only end there.
 9. A program that imports the package can be proved and released, whatever its points are, if its
-   own claims don't rest on the package's. So the package has no `proved require` or `must` line.
+   own claims don't rest on the package's. So the package has no `proved require` or `must` line,
+   and none of its types claims anything about the points in every value.
 
 ## Other rules
 - A point that isn't equal to itself, such as a NaN, can't start or end a span, and no span is open

@@ -74,6 +74,18 @@ each key in a window where far more spans end than start. With a million spans a
 
 rules.stet has the definitions that those use.
 
+### Relying on the proofs
+Most of the claims are about a map that `is_valid()`. A new map is proved to be valid, and each change
+to keep it so. To rest a claim of your own on them, say that yours is, which costs nothing as it runs:
+
+```stet
+type Day { events: SpanMap<Text, Int> }
+  claim @events.is_valid()
+```
+
+A search may panic on a map that isn't valid, so a claim that makes one itself may have to say
+`if map.cluster_of(key) returns found { … }`.
+
 ### Where the proofs stop
 - They're checked for Int points, with Int or Text keys.
 - They count what the map holds, and not bytes. Its hash maps keep the room that they once needed.

@@ -9,10 +9,12 @@
 // In the costs below, n is the number of spans in the map. rules.stet defines the words that the
 // claims use, and tree.stet explains gaps and levels.
 
-// A user's release has to prove a package's `proved require` lines again for its own types, and the
-// claims behind a `must` line, which can't be done for float points. So this has neither. Guards
-// are proved from short claims about numbers, and what depends on the order of points is an
-// explicit panic, which `claim never panics` rules out. test/importer.sh checks the result.
+// A user's release has to prove some of a package's claims again for its own types, even if it
+// doesn't rely on them: a `proved require`, those behind a `must` line, and, once the user has any
+// claim at all, those that a type makes of every value. For float points that fails, unless they're
+// only about numbers, as Tree's are. So guards are proved from short claims about numbers, and what
+// depends on the order of points is claimed only of a map that `is_valid`. test/importer.sh checks
+// the result.
 
 pub module
 
@@ -58,14 +60,26 @@ pub type SpanMap<K: Key + Copy + Owned, P: Ordered + Copy + Owned> {
   endpoints: Tree<P>,
   next_serial: Size,
 }
-  // The tree holds just the spans' endpoints, and each span's serial number leads back to its key.
-  claim is_index_of(@endpoints.items(), @entries.values())
-  claim every key, entry in @entries {
-    entry.serial < @next_serial and @keys_by_serial.get(entry.serial) == key
+  claim every pub method {
+    if (old self).is_valid() { @is_valid() }
   }
-  // Nothing is kept for a span that has been removed.
-  claim @keys_by_serial.size == @entries.size and @endpoints.size == 2 * @entries.size
-  claim every serial, _ in @keys_by_serial { serial < @next_serial }
+
+// Whether the map's bookkeeping is right. It's true of a new map and each change keeps it true, so
+// only a proof ever has to ask. If your claims rest on the package's, say that your map is valid.
+pub spec fn SpanMap.is_valid(self) -> Bool {
+  // The tree holds just the spans' endpoints, and each span's serial number leads back to its key.
+  is_index_of(@endpoints.items(), @entries.values())
+    and (every key, entry in @entries {
+      entry.serial < @next_serial and @keys_by_serial.get(entry.serial) == key
+    })
+    // Nothing is kept for a span that has been removed.
+    and @keys_by_serial.size == @entries.size
+    and @endpoints.size == 2 * @entries.size
+    and every serial, _ in @keys_by_serial { serial < @next_serial }
+}
+
+// Only a map that isn't valid gets here, as each call's `claim before` says.
+fn corrupt(assumed: Str) -> never { panic("{assumed}") }
 
 // Spans are numbered as they're added. The tree knows them by that, so keys needn't have an order.
 type Entry<P: Ordered + Copy + Owned> { span: Span<P>, serial: Size }
@@ -79,6 +93,7 @@ fn Entry.closing(self) -> Endpoint<P> {
 }
 
 pub fn SpanMap.new() -> SpanMap<K, P> {
+  claim result.is_valid()
   claim result.size() == 0 and every key: K { result.get(key) is none }
 
   SpanMap { entries: Map(), keys_by_serial: Map(), endpoints: Tree.empty(), next_serial: 0 }
@@ -111,7 +126,7 @@ pub fn SpanMap.add(edit self, take key: K, take start: P, take end: P) fails Ref
     other == old key or @added_at(other) == (old self).added_at(other)
   }
 
-  claim if succeeds and @added_at(old key) is some(latest) {
+  claim if succeeds and (old self).is_valid() and @added_at(old key) is some(latest) {
     every other: K {
       if (old self).added_at(other) is some(earlier) { earlier < latest }
     }
@@ -119,7 +134,7 @@ pub fn SpanMap.add(edit self, take key: K, take start: P, take end: P) fails Ref
 
   if @entries.has(key) { fail :duplicate_key }
   if not is_span(start, end) { fail :invalid_span }
-  proof serials_are_unique(self, key)
+  proof if @is_valid() { serials_are_unique(self, key) }
   entry = Entry { span: Span { start, end }, serial: @next_serial }
   @next_serial = Size.of(@next_serial + 1) else tree.too_many()
   add_endpoints(edit @endpoints, entry)
@@ -130,7 +145,8 @@ pub fn SpanMap.add(edit self, take key: K, take start: P, take end: P) fails Ref
 // Gives a key's span a new start and end, which may be anywhere. It takes O(log n) time.
 pub fn SpanMap.resize(edit self, key: K, take start: P, take end: P) fails Refusal {
   claim terminates
-  claim never panics except ["deep recursion", tree.too_many]
+  claim never panics except ["deep recursion", tree.too_many, corrupt]
+  claim before corrupt(_) { not (old self).is_valid() }
   claim if (old self).get(key) is none {
     fails :unknown_key
   } else if old start < old end {
@@ -145,21 +161,29 @@ pub fn SpanMap.resize(edit self, key: K, take start: P, take end: P) fails Refus
   claim every other: K { other == key or @get(other) == (old self).get(other) }
   claim every other: K { @added_at(other) == (old self).added_at(other) }
 
-  proof serials_are_unique(self, key)
-  proof has_no_repeats(@endpoints.items())
+  spec before = self
+  proof if before.is_valid() {
+    serials_are_unique(self, key)
+    has_no_repeats(@endpoints.items())
+  }
+
   edit entry = @entries.get(key) else fail :unknown_key
   if not is_span(start, end) { fail :invalid_span }
-  prove @endpoints.items().has(entry.opening()) and @endpoints.items().has(entry.closing())
+  prove if before.is_valid() { has_both(@endpoints.items(), entry) }
   remove_endpoints(edit @endpoints, entry)
   entry.span = Span { start, end }
-  prove not @endpoints.items().has(entry.opening()) and not @endpoints.items().has(entry.closing())
+  prove if before.is_valid() { has_neither(@endpoints.items(), entry) }
   add_endpoints(edit @endpoints, entry)
+  proof if before.entries.position(key) is some(at) {
+    counts_replaced(before.entries.values(), @entries.values(), at)
+  }
 }
 
 // Removes a key's span and returns it, or returns none if it has none. It takes O(log n) time.
 pub fn SpanMap.remove(edit self, key: K) -> Span<P>? {
   claim terminates
-  claim never panics except ["deep recursion", tree.too_many]
+  claim never panics except ["deep recursion", tree.too_many, corrupt]
+  claim before corrupt(_) { not (old self).is_valid() }
   claim result == (old self).get(key) and @get(key) is none
   claim if result is none { identical(self, old self) } else { @size() == (old self).size() - 1 }
   claim every other: K { other == key or @get(other) == (old self).get(other) }
@@ -167,21 +191,12 @@ pub fn SpanMap.remove(edit self, key: K) -> Span<P>? {
     other == key or @added_at(other) == (old self).added_at(other)
   }
 
-  // It leaves what its preview showed.
-  claim if (old self).preview_removal(key) is some(pieces)
-      and (old self).cluster_of(key) is some(cluster) {
-    are_pieces_of(@entries.values(), cluster.extent, pieces)
-      and every piece in pieces { @cluster_at(piece.extent.start) == piece }
-  }
-
-  spec before = self
-  proof has_both_ends(@endpoints.items(), @entries.values())
+  spec was_valid = @is_valid()
+  proof if was_valid { has_both_ends(@endpoints.items(), @entries.values()) }
   entry = try @entries.swap_remove(key)
   _ = @keys_by_serial.swap_remove(entry.serial)
-  prove @endpoints.items().has(entry.opening()) and @endpoints.items().has(entry.closing())
+  prove if was_valid { has_both(@endpoints.items(), entry) }
   remove_endpoints(edit @endpoints, entry)
-  proof entry_is_unique(before.endpoints.items(), before.entries.values(), entry)
-  proof pieces_are_found(before, self, key)
   entry.span
 }
 
@@ -189,41 +204,55 @@ pub fn SpanMap.remove(edit self, key: K) -> Span<P>? {
 pub fn SpanMap.depth_at(self, point: P) -> Int {
   claim terminates
   claim never panics except ["deep recursion"]
-  claim result == open_at(@entries.values(), point)
+  claim if @is_valid() { result == open_at(@entries.values(), point) }
 
-  proof level_is_depth(@endpoints.items(), @entries.values(), point, @gap_at(point))
+  proof if @is_valid() {
+    level_is_depth(@endpoints.items(), @entries.values(), point, @gap_at(point))
+  }
+
   if is_comparable(point) { @endpoints.level(@gap_at(point)) } else { 0 }
 }
 
 // The cluster that a key's span is in, or none if the key has no span. It takes O(log n) time.
 pub fn SpanMap.cluster_of(self, key: K) -> Cluster<P>? {
   claim terminates
-  claim never panics except ["deep recursion"]
+  claim never panics except ["deep recursion", corrupt]
+  claim before corrupt(_) { not @is_valid() }
   claim (result is none) == (@get(key) is none)
-  claim if result is some(cluster) and @get(key) is some(span) {
+  claim if @is_valid() and result is some(cluster) and @get(key) is some(span) {
     is_cluster(@entries.values(), cluster) and is_within(span, cluster.extent)
   }
 
   entry = try @entries.get(key)
   closing = @endpoints.count_before(entry.closing())
-  proof span_is_open(@endpoints.items(), @entries.values(), entry, closing)
+  proof if @is_valid() {
+    span_is_open(@endpoints.items(), @entries.values(), entry, closing)
+  }
+
   (first, last) = @run_around(closing)
-  if first == last { panic("a span is open just before its end") }
-  proof run_holds_span(@endpoints.items(), @entries.values(), first, last, entry)
+  if first == last { corrupt("a span is open just before its end") }
+  proof if @is_valid() {
+    run_holds_span(@endpoints.items(), @entries.values(), first, last, entry)
+  }
+
   @cluster_between(first, last)
 }
 
 // The cluster that covers a point, or none if no span is open there. It takes O(log n) time.
 pub fn SpanMap.cluster_at(self, point: P) -> Cluster<P>? {
   claim terminates
-  claim never panics except ["deep recursion"]
-  claim (result is none) == (open_at(@entries.values(), point) == 0)
-  claim if result is some(cluster) {
+  claim never panics except ["deep recursion", corrupt]
+  claim before corrupt(_) { not @is_valid() }
+  claim if @is_valid() { (result is none) == (open_at(@entries.values(), point) == 0) }
+  claim if @is_valid() and result is some(cluster) {
     is_cluster(@entries.values(), cluster) and covers(cluster.extent, point)
   }
 
   if not is_comparable(point) { return none }
-  proof level_is_depth(@endpoints.items(), @entries.values(), point, @gap_at(point))
+  proof if @is_valid() {
+    level_is_depth(@endpoints.items(), @entries.values(), point, @gap_at(point))
+  }
+
   (first, last) = @run_around(@gap_at(point))
   if first < last { @cluster_between(first, last) } else { none }
 }
@@ -231,12 +260,14 @@ pub fn SpanMap.cluster_at(self, point: P) -> Cluster<P>? {
 // All the clusters, in order. It takes O(log n) time for each.
 pub fn SpanMap.clusters(self) -> List<Cluster<P>> {
   claim terminates
-  claim never panics except ["deep recursion"]
-  claim are_clusters_in_order(@entries.values(), result)
-  claim every entry in @entries.values() { is_in_one(entry.span, result) }
+  claim never panics except ["deep recursion", corrupt]
+  claim before corrupt(_) { not @is_valid() }
+  claim if @is_valid() {
+    are_clusters_in_order(@entries.values(), result)
+      and every entry in @entries.values() { is_in_one(entry.span, result) }
+  }
 
-  proof has_both_ends(@endpoints.items(), @entries.values())
-
+  proof if @is_valid() { has_both_ends(@endpoints.items(), @entries.values()) }
   @clusters_between(0, @endpoints.size)
 }
 
@@ -244,25 +275,28 @@ pub fn SpanMap.clusters(self) -> List<Cluster<P>> {
 // each.
 pub fn SpanMap.clusters_in(self, window: Span<P>) -> List<Cluster<P>> {
   claim terminates
-  claim never panics except ["deep recursion"]
-  claim are_clusters_in_order(@entries.values(), result)
-  claim every cluster in result {
-    window.start < cluster.extent.end and cluster.extent.start < window.end
+  claim never panics except ["deep recursion", corrupt]
+  claim before corrupt(_) { not @is_valid() }
+  claim window.start < window.end or result.is_empty()
+  claim if @is_valid() { are_clusters_in_order(@entries.values(), result) }
+  claim if @is_valid() {
+    every cluster in result { overlap(cluster.extent, window) }
   }
 
-  claim if window.start < window.end {
+  claim if @is_valid() and window.start < window.end {
     every entry in @entries.values() {
       if overlap(entry.span, window) { is_in_one(entry.span, result) }
     }
-  } else {
-    result.is_empty()
   }
 
   if not is_span(window.start, window.end) { return [] }
-  proof has_both_ends(@endpoints.items(), @entries.values())
   (gap, last) = (@gap_at(window.start), @gap_before_starts(window.end))
   (first, _) = @run_around(gap)
-  proof window_holds_starts(@endpoints.items(), @entries.values(), window, first, gap, last)
+  proof if @is_valid() {
+    has_both_ends(@endpoints.items(), @entries.values())
+    window_holds_starts(@endpoints.items(), @entries.values(), window, first, gap, last)
+  }
+
   @clusters_between(first, last)
 }
 
@@ -271,15 +305,23 @@ pub fn SpanMap.clusters_in(self, window: Span<P>) -> List<Cluster<P>> {
 // for each key. Where far more spans end in the window than start there, a key can take O(log n).
 pub fn SpanMap.keys_starting_in(self, window: Span<P>) -> List<K> {
   claim terminates
-  claim never panics except ["deep recursion"]
-  claim every key, entry in @entries {
-    if covers(window, entry.span.start) { result.has(key) }
+  claim never panics except ["deep recursion", corrupt]
+  claim before corrupt(_) { not @is_valid() }
+  claim if @is_valid() {
+    every key, entry in @entries {
+      if covers(window, entry.span.start) { result.has(key) }
+    }
   }
 
-  claim every key in result { @get(key) is some(span) and covers(window, span.start) }
-  claim every j in 0..result.size {
-    every i in 0..j {
-      result[i] != result[j] and @is_listed_before(result[i], result[j])
+  claim if @is_valid() {
+    every key in result { @get(key) is some(span) and covers(window, span.start) }
+  }
+
+  claim if @is_valid() {
+    every j in 0..result.size {
+      every i in 0..j {
+        result[i] != result[j] and @is_listed_before(result[i], result[j])
+      }
     }
   }
 
@@ -287,8 +329,8 @@ pub fn SpanMap.keys_starting_in(self, window: Span<P>) -> List<K> {
   var serials = List<Int>()
   (first, last) = (@gap_before_starts(window.start), @gap_before_starts(window.end))
   @endpoints.collect_starts(first, last, edit serials)
-  proof starts_name_keys(self, window, first, last)
-  serials.map(serial => @keys_by_serial.get(serial) else panic("each endpoint has a key"))
+  proof if @is_valid() { starts_name_keys(self, window, first, last) }
+  serials.map(serial => @keys_by_serial.get(serial) else corrupt("each endpoint has a key"))
 }
 
 // The clusters that would be left of a key's cluster if its span were removed, in order. The list
@@ -296,11 +338,13 @@ pub fn SpanMap.keys_starting_in(self, window: Span<P>) -> List<K> {
 // key has no span. It takes O(log n) time for each piece, however many spans they hold.
 pub fn SpanMap.preview_removal(self, key: K) -> List<Cluster<P>>? {
   claim terminates
-  claim never panics except ["deep recursion"]
+  claim never panics except ["deep recursion", corrupt]
+  claim before corrupt(_) { not @is_valid() }
   claim (result is none) == (@get(key) is none)
-  claim if result is some(pieces)
+  claim if @is_valid()
+      and result is some(pieces)
       and @entries.get(key) is some(entry)
-      and @cluster_of(key) is some(cluster) {
+      and @cluster_of(key) returns some(cluster) {
     are_pieces_of(without(@entries.values(), entry), cluster.extent, pieces)
   }
 
@@ -312,9 +356,10 @@ pub fn SpanMap.preview_removal(self, key: K) -> List<Cluster<P>>? {
   spec items = @endpoints.items()
   spec entries = @entries.values()
   spec others = without(entries, entry)
-  proof span_is_placed(items, entries, entry, opened, closing)
+  spec is_valid = @is_valid()
+  proof if is_valid { span_is_placed(items, entries, entry, opened, closing) }
   if not opened <= closing < @endpoints.size {
-    panic("a span's endpoints are in the tree, in order")
+    corrupt("a span's endpoints are in the tree, in order")
   }
 
   (first, last) = @run_around(closing)
@@ -323,38 +368,45 @@ pub fn SpanMap.preview_removal(self, key: K) -> List<Cluster<P>>? {
   var from = if opened == first + 1 { opened } else { first }, pieces = List<Cluster<P>>()
   end = if closing == last - 1 { closing } else { last }
   spec begin = from
-  proof others_start_inside(items, entries, entry, opened, closing, first, last, from, end)
+  proof if is_valid {
+    others_start_inside(items, entries, entry, opened, closing, first, last, from, end)
+  }
+
   while from < end {
     decreases end - from
     invariant begin <= from <= end
     invariant from == end or from <= closing
-    invariant from == end
-      or (from < closing
-        and from != opened - 1
-        and level_without(items, opened, closing, from) == 0)
+    invariant if is_valid and from < end {
+      from < closing and from != opened - 1 and level_without(items, opened, closing, from) == 0
+    }
 
     // The pieces so far are real clusters.
-    invariant are_clusters_in_order(others, pieces)
-    invariant every piece in pieces {
-      begin < from
-        and items[first].point <= piece.extent.start
-        and piece.extent.end <= items[from - 1].point
+    invariant if is_valid { are_clusters_in_order(others, pieces) }
+    invariant if is_valid {
+      every piece in pieces {
+        begin < from
+          and items[first].point <= piece.extent.start
+          and piece.extent.end <= items[from - 1].point
+      }
     }
 
     // They hold each other span that starts before `from`.
-    invariant if begin < from {
+    invariant if is_valid and begin < from {
       every other in others {
         if is_in_run(items, other.opening(), begin, from) { is_in_one(other.span, pieces) }
       }
     }
 
     // The cluster would break at each gap where this span is the only one that's open.
-    dip = @endpoints.next_dip(max(from + 1, opened), 1) else panic("the cluster ends at level 0")
+    dip = @endpoints.next_dip(max(from + 1, opened), 1) else corrupt("the cluster ends at level 0")
     to = if dip <= closing { dip } else { end }
     piece = @piece_between(from, to, opened, closing)
-    proof piece_is_cluster(items, entries, entry, opened, closing, from, to, piece)
-    proof has_both_ends(items, entries)
-    proof pieces_hold_more(items, entries, entry, begin, from, to, pieces, piece)
+    proof if is_valid {
+      piece_is_cluster(items, entries, entry, opened, closing, from, to, piece)
+      has_both_ends(items, entries)
+      pieces_hold_more(items, entries, entry, begin, from, to, pieces, piece)
+    }
+
     pieces.push(piece)
     from = to
   }
@@ -391,15 +443,16 @@ fn SpanMap.run_around(self, gap: Int) -> (Int, Int) {
   spec items = @endpoints.items()
   require 0 <= gap <= @endpoints.size
   claim 0 <= result.0 <= gap <= result.1 <= @endpoints.size
+  claim before corrupt(_) { not @is_valid() }
   claim if level_at(items, gap) == 0 {
     result == (gap, gap)
-  } else {
+  } else if @is_valid() {
     result.0 < gap < result.1 and is_run(items, result.0, result.1)
   }
 
-  proof levels_are_depths(@endpoints.items(), @entries.values())
-  first = @endpoints.previous_dip(gap, 0) else panic("no span is open before the first endpoint")
-  last = @endpoints.next_dip(gap, 0) else panic("no span is open after the last endpoint")
+  proof if @is_valid() { levels_are_depths(@endpoints.items(), @entries.values()) }
+  first = @endpoints.previous_dip(gap, 0) else corrupt("no span is open before the first endpoint")
+  last = @endpoints.next_dip(gap, 0) else corrupt("no span is open after the last endpoint")
   (first, last)
 }
 
@@ -409,13 +462,17 @@ fn SpanMap.clusters_between(self, first: Int, last: Int) -> List<Cluster<P>> {
   spec entries = @entries.values()
   require 0 <= first <= @endpoints.size, 0 <= last <= @endpoints.size
 
-  spec is_break = level_at(items, first) == 0
+  spec is_break = @is_valid() and level_at(items, first) == 0
+  claim before corrupt(_) { not @is_valid() }
   claim if is_break { are_clusters_in_order(entries, result) }
   claim if is_break {
     every cluster in result { begins_between(items, cluster, first, last) }
   }
 
-  claim every cluster in result { ends_after(items, cluster, first) }
+  claim if is_break {
+    every cluster in result { ends_after(items, cluster, first) }
+  }
+
   claim if is_break and first < last {
     every entry in entries {
       if is_in_run(items, entry.opening(), first, last) { is_in_one(entry.span, result) }
@@ -430,8 +487,8 @@ fn SpanMap.clusters_between(self, first: Int, last: Int) -> List<Cluster<P>> {
       level_at(items, from) == 0 and are_clusters_in_order(entries, clusters)
     }
 
-    invariant every cluster in clusters {
-      first < from and cluster.extent.end <= items[from - 1].point
+    invariant if is_break {
+      every cluster in clusters { first < from and cluster.extent.end <= items[from - 1].point }
     }
 
     invariant if is_break and first < from {
@@ -440,8 +497,8 @@ fn SpanMap.clusters_between(self, first: Int, last: Int) -> List<Cluster<P>> {
       }
     }
 
-    proof levels_are_depths(items, entries)
-    to = @endpoints.next_dip(from + 1, 0) else panic("no span is open after the last endpoint")
+    proof if @is_valid() { levels_are_depths(items, entries) }
+    to = @endpoints.next_dip(from + 1, 0) else corrupt("no span is open after the last endpoint")
     clusters.push(@cluster_between(from, to))
     proof if is_break {
       run_has_edges(items, entries, from, to)
@@ -457,7 +514,9 @@ fn SpanMap.clusters_between(self, first: Int, last: Int) -> List<Cluster<P>> {
 fn SpanMap.cluster_between(self, first: Int, last: Int) -> Cluster<P> {
   require 0 <= first < last <= @endpoints.size
   claim result.extent == extent_of(@endpoints.items(), first, last)
-  claim if is_run(@endpoints.items(), first, last) { is_cluster(@entries.values(), result) } by {
+  claim if @is_valid() and is_run(@endpoints.items(), first, last) {
+    is_cluster(@entries.values(), result)
+  } by {
     run_is_cluster(@endpoints.items(), @entries.values(), first, last, result)
   }
 
@@ -490,11 +549,7 @@ fn SpanMap.gap_before_starts(self, point: P) -> Int {
 
 fn add_endpoints<P: Ordered + Copy + Owned>(edit endpoints: Tree<P>, entry: Entry<P>) {
   spec before = (old endpoints).items()
-  claim if is_ordered(before)
-      and not before.has(entry.opening())
-      and not before.has(entry.closing()) {
-    is_ordered(endpoints.items())
-  }
+  claim if is_ordered(before) and has_neither(before, entry) { is_ordered(endpoints.items()) }
 
   claim every other: Endpoint<P> {
     endpoints.items().count_of(other) == before.count_of(other) + Int(entry.has(other))
@@ -508,7 +563,7 @@ fn add_endpoints<P: Ordered + Copy + Owned>(edit endpoints: Tree<P>, entry: Entr
 
 fn remove_endpoints<P: Ordered + Copy + Owned>(edit endpoints: Tree<P>, entry: Entry<P>) {
   spec before = (old endpoints).items()
-  claim if is_ordered(before) and before.has(entry.opening()) and before.has(entry.closing()) {
+  claim if is_ordered(before) and has_both(before, entry) {
     is_ordered(endpoints.items()) and every other: Endpoint<P> {
       endpoints.items().count_of(other) == before.count_of(other) - Int(entry.has(other))
     }
@@ -520,9 +575,20 @@ fn remove_endpoints<P: Ordered + Copy + Owned>(edit endpoints: Tree<P>, entry: E
   remove_endpoint(edit endpoints, entry.closing())
 }
 
-inline fn remove_endpoint<P: Ordered + Owned>(edit endpoints: Tree<P>, endpoint: Endpoint<P>) {
+fn remove_endpoint<P: Ordered + Copy + Owned>(edit endpoints: Tree<P>, endpoint: Endpoint<P>) {
+  spec before = (old endpoints).items()
+  claim before corrupt(_) { not (is_ordered(before) and before.has(endpoint)) }
+  claim if is_ordered(before) and before.has(endpoint) {
+    is_ordered(endpoints.items()) and every other: Endpoint<P> {
+      endpoints.items().count_of(other) == before.count_of(other) - Int(other == endpoint)
+    }
+  }
+
+  claim endpoints.size == old endpoints.size - 1
+
   index = endpoints.count_before(endpoint)
-  if index == endpoints.size { panic("each span's endpoints are in the tree") }
+  if index == endpoints.size { corrupt("each span's endpoints are in the tree") }
+  proof if is_ordered(before) and before.has(endpoint) { is_taken_out(before, endpoint, index) }
   _ = endpoints.remove(index)
 }
 

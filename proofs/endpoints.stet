@@ -5,6 +5,14 @@ spec fn Entry.has(self, endpoint: Endpoint<P>) -> Bool {
   endpoint == @opening() or endpoint == @closing()
 }
 
+spec fn has_both<P: Ordered + Copy + Owned>(items: [Endpoint<P>], entry: Entry<P>) -> Bool {
+  items.has(entry.opening()) and items.has(entry.closing())
+}
+
+spec fn has_neither<P: Ordered + Copy + Owned>(items: [Endpoint<P>], entry: Entry<P>) -> Bool {
+  not items.has(entry.opening()) and not items.has(entry.closing())
+}
+
 spec fn endpoints_of<P: Ordered + Copy + Owned>(entries: [Entry<P>]) -> [Endpoint<P>] {
   entries.map(entry => entry.opening()) + entries.map(entry => entry.closing())
 }
@@ -59,6 +67,39 @@ proof fn has_no_repeats<P: Ordered + Copy + Owned>(items: [Endpoint<P>]) {
   claim every endpoint: Endpoint<P> { items.count_of(endpoint) <= 1 }
 
   if not items.is_empty() { has_no_repeats(items[..items.size - 1]) }
+}
+
+proof fn is_taken_out<P: Ordered + Copy + Owned>(
+  items: [Endpoint<P>],
+  endpoint: Endpoint<P>,
+  index: Int,
+) {
+  require is_ordered(items), items.has(endpoint), is_gap_for(items, endpoint, index)
+  require index < items.size
+
+  spec rest = items[..index] + items[index + 1..]
+  claim is_ordered(rest)
+  claim every other: Endpoint<P> {
+    rest.count_of(other) == items.count_of(other) - Int(other == endpoint)
+  }
+
+  prove items[index] == endpoint
+}
+
+// Replacing one entry swaps its endpoints for those of the new one.
+proof fn counts_replaced<P: Ordered + Copy + Owned>(
+  before: [Entry<P>],
+  after: [Entry<P>],
+  at: Int,
+) {
+  require 0 <= at < before.size, after.size == before.size
+  require every i in 0..before.size { i == at or identical(after[i], before[i]) }
+  claim every endpoint: Endpoint<P> {
+    after.count(entry => entry.has(endpoint)) + Int(before[at].has(endpoint))
+      == before.count(entry => entry.has(endpoint)) + Int(after[at].has(endpoint))
+  }
+
+  prove identical(after, before[..at] + [after[at]] + before[at + 1..])
 }
 
 proof fn level_is_sum<P: Ordered + Copy + Owned>(items: [Endpoint<P>], gap: Int) {
@@ -124,6 +165,7 @@ proof fn serials_are_unique<K: Key + Copy + Owned, P: Ordered + Copy + Owned>(
   map: SpanMap<K, P>,
   key: K,
 ) {
+  require map.is_valid()
   claim every item in map.endpoints.items() { item.serial < map.next_serial }
   claim if map.entries.get(key) is some(entry) {
     every item in map.endpoints.items() {

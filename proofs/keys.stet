@@ -39,6 +39,7 @@ proof fn starts_name_keys<K: Key + Copy + Owned, P: Ordered + Copy + Owned>(
   spec items = map.endpoints.items()
   spec starts = tree.starts_between(items, first, last)
 
+  require map.is_valid()
   require is_gap_for(items, Endpoint { point: window.start, is_start: true, serial: 0 }, first)
   require is_gap_for(items, Endpoint { point: window.end, is_start: true, serial: 0 }, last)
 

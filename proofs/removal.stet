@@ -16,10 +16,14 @@ proof fn cluster_is_found<K: Key + Copy + Owned, P: Ordered + Copy + Owned>(
   map: SpanMap<K, P>,
   cluster: Cluster<P>,
 ) {
-  require is_cluster(map.entries.values(), cluster)
-  claim map.cluster_at(cluster.extent.start) == cluster
+  require map.is_valid(), is_cluster(map.entries.values(), cluster)
+  claim if map.cluster_at(cluster.extent.start) returns found { found == cluster }
 
-  if map.cluster_at(cluster.extent.start) is some(found) {
+  prove open_at(map.entries.values(), cluster.extent.start) > 0 by {
+    unfold is_cluster(map.entries.values(), cluster)
+  }
+
+  if map.cluster_at(cluster.extent.start) returns some(found) {
     clusters_are_disjoint(map.entries.values(), cluster, found)
   }
 }
@@ -29,25 +33,27 @@ proof fn pieces_are_found<K: Key + Copy + Owned, P: Ordered + Copy + Owned>(
   after: SpanMap<K, P>,
   key: K,
 ) {
+  require before.is_valid(), after.is_valid()
   require before.entries.get(key) is some(entry)
     and is_permutation(without(before.entries.values(), entry), after.entries.values())
-  claim if before.preview_removal(key) is some(pieces) and before.cluster_of(key) is some(cluster) {
-    are_pieces_of(after.entries.values(), cluster.extent, pieces)
-  }
-
-  claim if before.preview_removal(key) is some(pieces) and before.cluster_of(key) is not none {
-    every piece in pieces { after.cluster_at(piece.extent.start) == piece }
+  claim if before.preview_removal(key) returns some(pieces)
+      and before.cluster_of(key) returns some(cluster) {
+    are_pieces_of(after.entries.values(), cluster.extent, pieces) and every piece in pieces {
+      if after.cluster_at(piece.extent.start) returns found { found == piece }
+    }
   }
 
   if before.entries.get(key) is some(entry)
-      and before.preview_removal(key) is some(pieces)
-      and before.cluster_of(key) is not none {
+      and before.preview_removal(key) returns some(pieces)
+      and before.cluster_of(key) returns some(_) {
     spec others = without(before.entries.values(), entry)
     prove every piece in pieces { is_cluster(after.entries.values(), piece) } by {
       order_is_ignored(others, after.entries.values(), piece)
     }
 
-    prove every piece in pieces { after.cluster_at(piece.extent.start) == piece } by {
+    prove every piece in pieces {
+      if after.cluster_at(piece.extent.start) returns found { found == piece }
+    } by {
       cluster_is_found(after, piece)
     }
   }

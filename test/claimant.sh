@@ -15,7 +15,9 @@ cat > src/main.stet <<'END'
 import local/clusters { SpanMap }
 
 fn shelve(edit shelf: SpanMap<Text, Text>, first: Text, last: Text) {
-  claim if succeeds { shelf.depth_at(first) >= 0 and shelf.cluster_of("atlas") is not none }
+  proved require shelf.is_valid()
+  claim if succeeds { shelf.depth_at(first) >= 0 }
+  claim if succeeds and shelf.cluster_of("atlas") returns found { found is not none }
 
   shelf.add("atlas", first, last)
 }
