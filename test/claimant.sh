@@ -1,7 +1,10 @@
 #!/bin/sh
-# Checks that a program can rest a claim of its own on the package's, with Text points. It then has
-# to prove those claims again for Text. This script starts in the package's folder.
+# Checks that a program can rest claims of its own on each call's. It then has to prove those again
+# for its points, which are Texts unless the arguments give another type and two points of it. This
+# script starts in the package's folder.
 set -eu
+
+[ $# -gt 0 ] || set -- Text '"a"' '"m"'
 
 package=$PWD
 work=$(mktemp -d)
@@ -12,20 +15,70 @@ cd app
 stet add "$package" local/clusters
 
 cat > src/main.stet <<'END'
-import local/clusters { SpanMap }
+import local/clusters { Cluster, Span, SpanMap }
 
-fn shelve(edit shelf: SpanMap<Text, Text>, first: Text, last: Text) {
-  proved require shelf.is_valid()
-  claim if succeeds { shelf.depth_at(first) >= 0 }
-  claim if succeeds and shelf.cluster_of("atlas") returns found { found is not none }
+type Track<P: Ordered + Copy + Owned> { map: SpanMap<Text, P> }
+  claim @map.is_valid()
 
-  shelf.add("atlas", first, last)
+fn Track.add(edit self, name: Text, span: Span<P>) {
+  claim if succeeds { @map.get(name) == span and @map.depth_at(span.start) >= 0 }
+  claim if succeeds and @map.cluster_of(name) returns found { found is not none }
+
+  @map.add(name, span.start, span.end)
 }
 
-fn main() {
-  var shelf = SpanMap<Text, Text>.new()
-  shelve(edit shelf, "a", "m")
+fn Track.move(edit self, name: Text, span: Span<P>) {
+  claim if succeeds { @map.get(name) == span }
+
+  @map.resize(name, span.start, span.end)
 }
+
+fn Track.forget(edit self, name: Text) {
+  claim @map.get(name) is none
+
+  _ = @map.remove(name)
+}
+
+fn Track.is_free(self, point: P) -> Bool {
+  claim result == (@map.depth_at(point) == 0)
+
+  @map.cluster_at(point) is none
+}
+
+fn Track.extent(self, name: Text) -> Span<P>? {
+  claim if result is some(extent) and @map.get(name) is some(span) { extent.start <= span.start }
+
+  (try @map.cluster_of(name)).extent
+}
+
+fn Track.pieces(self, name: Text) -> List<Cluster<P>> {
+  claim every i in 1..result.size { result[i - 1].extent.end <= result[i].extent.start }
+
+  if @extent(name) is none { @map.clusters() } else { @map.preview_removal(name) else [] }
+}
+
+fn Track.view(self, window: Span<P>) -> List<Cluster<P>> {
+  claim every cluster in result { window.start < cluster.extent.end }
+
+  @map.clusters_in(window)
+}
+
+fn Track.names(self, window: Span<P>) -> List<Text> {
+  claim every name in result { @map.get(name) is not none }
+
+  @map.keys_starting_in(window)
+}
+
+fn exercise<P: Ordered + Copy + Owned>(start: P, end: P) {
+  var track = Track<P> { map: SpanMap.new() }
+  span = Span { start, end }
+  track.add("atlas", span)
+  track.move("atlas", span)
+  _ = (track.is_free(start), track.pieces("atlas"), track.view(span), track.names(span))
+  track.forget("atlas")
+}
+
 END
+echo "fn main() { exercise<$1>($2, $3) }" >> src/main.stet
 
 stet prove --thorough
