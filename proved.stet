@@ -10,6 +10,18 @@ pub fn with_text_keys(edit map: SpanMap<Text, Int>, key: Text, span: Span<Int>) 
   use_everything(edit map, key, span)
 }
 
+pub fn with_texts(edit map: SpanMap<Text, Text>, key: Text, span: Span<Text>) {
+  use_everything(edit map, key, span)
+}
+
+pub fn with_moments(edit map: SpanMap<Text, Moment>, key: Text, span: Span<Moment>) {
+  use_everything(edit map, key, span)
+}
+
+pub fn with_tuples(edit map: SpanMap<Text, (Text, Int)>, key: Text, span: Span<(Text, Int)>) {
+  use_everything(edit map, key, span)
+}
+
 fn use_everything<K: Key + Copy + Owned, P: Ordered + Copy + Owned>(
   edit map: SpanMap<K, P>,
   key: K,
