@@ -158,6 +158,12 @@ proof fn level_is_depth<P: Ordered + Copy + Owned>(
 
   level_counts_spans(items, entries, gap)
   has_both_ends(items, entries)
+
+  // Tuple points need this step, though Int points don't.
+  prove every entry in entries { is_open_in(items, entry, gap) == covers(entry.span, point) } by {
+    prove is_before_gap(items, entry.opening(), gap) == (entry.span.start <= point)
+    prove is_before_gap(items, entry.closing(), gap) == (entry.span.end <= point)
+  }
 }
 
 // A serial number belongs to one key, and one that hasn't been given out isn't in the tree.

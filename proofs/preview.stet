@@ -252,6 +252,34 @@ proof fn others_start_inside<P: Ordered + Copy + Owned>(
     run_holds_span(items, entries, first, last, other)
     rest_is_indexed(items, entries, entry, opened, closing)
     has_both_ends(items_without(items, opened, closing), without(entries, entry))
+    if is_within(other.span, extent_of(items, first, last)) {
+      stays_in_run(items, other.opening(), opened, closing, first, last, from, end)
+    }
+  }
+}
+
+// An endpoint of a run that's neither of a span's own is still inside once the run's edges move in.
+proof fn stays_in_run<P: Ordered + Copy + Owned>(
+  items: [Endpoint<P>],
+  endpoint: Endpoint<P>,
+  opened: Int,
+  closing: Int,
+  first: Int,
+  last: Int,
+  from: Int,
+  end: Int,
+) {
+  require is_ordered(items), 0 <= first < opened <= closing < last <= items.size
+  require items_without(items, opened, closing).has(endpoint),
+    is_in_run(items, endpoint, first, last)
+  require from == if opened == first + 1 { opened } else { first }
+  require end == if closing == last - 1 { closing } else { last }
+  claim from < end and is_in_run(items, endpoint, from, end)
+
+  if items_without(items, opened, closing).find(endpoint) is some(found) {
+    spec at = found + Int(found >= opened - 1) + Int(found >= closing - 1)
+    prove items[at] == endpoint
+    prove from <= at < end
   }
 }
 
