@@ -1,0 +1,23 @@
+// A map's memory should follow the spans that it has now, and not the most that it ever had. A copy
+// shows that, since it gets hash tables as large as the original's.
+import clusters { SpanMap }
+import sim
+
+// Adds or removes spans, one at a time, until the map has `size` of them.
+fn change_size(edit map: SpanMap<Int, Int>, size: Int) {
+  for key in map.size()..size { map.add(key, key, key + 2) }
+  for key in size..map.size() { expect map.remove(key) is not none }
+}
+
+fn bytes_to_copy(map: SpanMap<Int, Int>) -> Int {
+  var copies = List<SpanMap<Int, Int>>()
+  copies.reserve(1)
+  sim.bytes_allocated(() => copies.push(copy map))
+}
+
+test "a map that was once large is cheap to copy when it has one span left" {
+  var map = SpanMap<Int, Int>.new()
+  change_size(edit map, 20_000)
+  change_size(edit map, 1)
+  expect bytes_to_copy(map) < 2000
+}
