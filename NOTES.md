@@ -15,7 +15,8 @@
    changes nothing.
 6. The tree stays balanced, in whatever order the spans come, so finding a cluster never means
    walking through its spans.
-7. Nothing of a removed span is kept, so a rolling window of spans doesn't grow.
+7. Nothing of a removed span is kept, so a rolling window of spans doesn't grow, and a map that has
+   shrunk gives its spare room back.
 8. Listing the keys in a window never means walking through the spans that only end there.
 9. A program that imports the package can be proved and released, whatever its points are, if its
    own claims don't rest on the package's. So the package has no `proved require` or `must` line,

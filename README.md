@@ -88,7 +88,7 @@ A search may panic on a map that isn't valid, so a claim that makes one itself m
 
 ### Where the proofs stop
 - They're checked for Int points, with Int or Text keys.
-- They count what the map holds, and not bytes. Its hash maps keep the room that they once needed.
+- They count what the map holds, and not bytes.
 - A call can still run out of memory or stack, though the tree has at most 113 levels. It also
   panics if a count passes 2^56, which takes at least 2^55 adds.
 - `stet add` reports no unproved guards or loops, but does report calls of `panic`. One is for that
@@ -103,5 +103,6 @@ A search may panic on a map that isn't valid, so a claim that makes one itself m
 - The costs above. test/costs.stet fails if a call with a short answer gets 40 times slower in a map
   that's 512 times larger. The cost of each item in a long list is only measured, by
   test/large.stet, which also compares a million spans with a sweep.
+- That a map's memory follows the number of spans that it has now (tests/memory.tests).
 - That a program with those types of points passes its own proofs and can be released
   (test/importer.sh), and that one with Text points can rely on the claims (test/claimant.sh).

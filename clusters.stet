@@ -59,6 +59,7 @@ pub type SpanMap<K: Key + Copy + Owned, P: Ordered + Copy + Owned> {
   keys_by_serial: Map<Int, K>,
   endpoints: Tree<P>,
   next_serial: Size,
+  most_held: Size,  // The most spans that the two hash maps have held since they last shrank.
 }
   claim every pub method {
     if (old self).is_valid() { @is_valid() }
@@ -96,7 +97,13 @@ pub fn SpanMap.new() -> SpanMap<K, P> {
   claim result.is_valid()
   claim result.size() == 0 and every key: K { result.get(key) is none }
 
-  SpanMap { entries: Map(), keys_by_serial: Map(), endpoints: Tree.empty(), next_serial: 0 }
+  SpanMap {
+    entries: Map(),
+    keys_by_serial: Map(),
+    endpoints: Tree.empty(),
+    next_serial: 0,
+    most_held: 0,
+  }
 }
 
 // The number of spans.
@@ -140,6 +147,7 @@ pub fn SpanMap.add(edit self, take key: K, take start: P, take end: P) fails Ref
   add_endpoints(edit @endpoints, entry)
   @keys_by_serial[entry.serial] = key
   @entries[key] = entry
+  @most_held = max(@most_held, @entries.size)
 }
 
 // Gives a key's span a new start and end, which may be anywhere. It takes O(log n) time.
@@ -197,6 +205,15 @@ pub fn SpanMap.remove(edit self, key: K) -> Span<P>? {
   _ = @keys_by_serial.swap_remove(entry.serial)
   prove if was_valid { has_both(@endpoints.items(), entry) }
   remove_endpoints(edit @endpoints, entry)
+
+  // A hash map keeps its room, and so does each copy of it. Waiting until most of that is spare
+  // lets the removals since the last time pay for giving it back.
+  if @entries.size < @most_held / 4 {
+    @entries.shrink_to_fit()
+    @keys_by_serial.shrink_to_fit()
+    @most_held = @entries.size
+  }
+
   entry.span
 }
 
