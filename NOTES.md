@@ -3,7 +3,10 @@
 ## Open questions
 - **May a span have no length?** The spec doesn't say. Such a span is open at no point, so it would
   be a cluster that `cluster_at` can't find, with a depth of 0. It's refused for now, and a caller
-  with instants, such as log lines, gives each the smallest length that its type has.
+  with instants, such as log lines, gives each the smallest length that its type has. Instants at one
+  point then form a cluster, and one at a span's start joins that span, while one at its end doesn't.
+- **Is a rare slow change acceptable?** The keys are in hash maps, so one `add` or `remove` in many
+  takes O(n) to resize them. Keeping keys in a tree would avoid that, but they'd need an order.
 
 ## What must always hold
 1. Two spans are in one cluster exactly when a chain of overlaps connects them.

@@ -55,7 +55,10 @@ The endpoints are kept in a balanced tree that knows how many spans are open bet
 call takes O(log n) time however large the cluster is. One that returns a list takes that for each
 cluster in it. `keys_starting_in` takes O(1) for each member of a cluster, and up to O(log n) for
 each key in a window where far more spans end than start. With a million spans at random
-(test/large.stet), a change or a lookup took 2 to 6 microseconds, and the whole run about 400 MB.
+(test/large.stet), a change or a lookup took 2 to 8 microseconds, and the whole run about 400 MB.
+
+For `add` and `remove`, O(log n) is the average. When the number of spans has doubled, or fallen to a
+quarter, one call resizes the hash maps that hold the keys. At a million spans that took 25 ms.
 
 ## What's proved
 - Two spans share a cluster exactly when a chain of overlaps connects them. Spans that merely touch
@@ -68,9 +71,9 @@ each key in a window where far more spans end than start. With a million spans a
   order that they were added.
 - A change does what it says to its own span and to `size()`, and leaves the other spans alone. It's
   refused just when the table says, with that failure, and then changes nothing.
-- The map holds one key and two endpoints for each span that's in it, and none for a removed one.
+- The map holds a key and two endpoints for each span that's in it, and none for a removed one.
 - The tree stays balanced, so its height is O(log n).
-- Each change or search ends, and doesn't panic.
+- Each change or search ends, and doesn't panic, apart from the limits below.
 
 rules.stet has the definitions that those use.
 
@@ -87,15 +90,19 @@ A search may panic on a map that isn't valid, so a claim that makes one itself m
 `if map.cluster_of(key) returns found { … }`.
 
 ### Where the proofs stop
-- They're checked for Int points, with Int or Text keys.
+- They're checked for Int points with Int or Text keys, and for Text, Moment and `(Text, Int)` points
+  with Text keys (proved.stet).
 - They count what the map holds, and not bytes.
-- A call can still run out of memory or stack, though the tree has at most 113 levels. It also
-  panics if a count passes 2^56, which takes at least 2^55 adds.
+- A call can still run out of memory or stack, though the tree has at most 113 levels.
+- A change also panics if a count passes 2^56, which should take at least 2^55 adds. The claims allow
+  that panic at any time, so it's only tested that it doesn't come sooner.
 - `stet add` reports no unproved guards or loops, but does report calls of `panic`. One is for that
   count. The others check the package's own bookkeeping as it runs, and are proved unreachable for
   the types above.
 - If a claim of your own rests on the package's, your program proves those again for each type of
-  point that it uses. That works for Int and Text, but not for floats.
+  point that it uses. That works for the types above, and others may or may not pass. With floats,
+  don't count on `is_valid()` or on the claims about searches. Your other claims still pass.
+- A program that says `must not panic` can't change a map. `must only panic explicitly` is fine.
 
 ## What's only tested
 - Other types of points and keys, and the handling of NaN. Int, float, Text, Moment, tuple and
@@ -104,5 +111,6 @@ A search may panic on a map that isn't valid, so a claim that makes one itself m
   that's 512 times larger. The cost of each item in a long list is only measured, by
   test/large.stet, which also compares a million spans with a sweep.
 - That a map's memory follows the number of spans that it has now (tests/memory.tests).
-- That a program with those types of points passes its own proofs and can be released
-  (test/importer.sh), and that one with Text points can rely on the claims (test/claimant.sh).
+- That a program with those types of points and claims of its own can be proved and released
+  (test/importer.sh), and that one can rely on the package's claims (test/claimant.sh for Text
+  points, and slow/claimants.sh for the others).

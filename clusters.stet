@@ -111,7 +111,7 @@ pub fn SpanMap.size(self) -> Size { @entries.size }
 
 pub fn SpanMap.get(self, key: K) -> Span<P>? { (try @entries.get(key)).span }
 
-// Adds a span under a key that isn't in use. It takes O(log n) time.
+// Adds a span under a key that isn't in use. It takes O(log n) time on average.
 pub fn SpanMap.add(edit self, take key: K, take start: P, take end: P) fails Refusal {
   claim terminates
   claim never panics except ["deep recursion", tree.too_many]
@@ -187,7 +187,8 @@ pub fn SpanMap.resize(edit self, key: K, take start: P, take end: P) fails Refus
   }
 }
 
-// Removes a key's span and returns it, or returns none if it has none. It takes O(log n) time.
+// Removes a key's span and returns it, or returns none if it has none. It takes O(log n) time on
+// average.
 pub fn SpanMap.remove(edit self, key: K) -> Span<P>? {
   claim terminates
   claim never panics except ["deep recursion", tree.too_many, corrupt]
