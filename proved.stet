@@ -32,7 +32,12 @@ fn use_everything<K: Key + Copy + Owned, P: Ordered + Copy + Owned>(
   map.resize(key, span.start, span.end)
   _ = (map.depth_at(span.start), map.cluster_at(span.start), map.cluster_of(key))
   _ = (map.clusters(), map.clusters_in(span), map.keys_starting_in(span), map.preview_removal(key))
-  proof clusters.clusters_are_chains(map, key, key)
-  proof clusters.touching_is_not_enough(map, key, key)
+
+  // Nothing here needs these laws, but citing them is what has them proved for K and P.
+  proof {
+    clusters.clusters_are_chains(map, key, key)
+    clusters.touching_is_not_enough(map, key, key)
+  }
+
   clusters.remove_as_previewed(edit map, key)
 }

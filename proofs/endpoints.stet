@@ -82,8 +82,6 @@ proof fn is_taken_out<P: Ordered + Copy + Owned>(
   claim every other: Endpoint<P> {
     rest.count_of(other) == items.count_of(other) - Int(other == endpoint)
   }
-
-  prove items[index] == endpoint
 }
 
 // Replacing one entry swaps its endpoints for those of the new one.
@@ -98,8 +96,6 @@ proof fn counts_replaced<P: Ordered + Copy + Owned>(
     after.count(entry => entry.has(endpoint)) + Int(before[at].has(endpoint))
       == before.count(entry => entry.has(endpoint)) + Int(after[at].has(endpoint))
   }
-
-  prove identical(after, before[..at] + [after[at]] + before[at + 1..])
 }
 
 proof fn level_is_sum<P: Ordered + Copy + Owned>(items: [Endpoint<P>], gap: Int) {
@@ -157,13 +153,9 @@ proof fn level_is_depth<P: Ordered + Copy + Owned>(
   claim level_at(items, gap) == open_at(entries, point)
 
   level_counts_spans(items, entries, gap)
-  has_both_ends(items, entries)
 
   // Tuple points need this step, though Int points don't.
-  prove every entry in entries { is_open_in(items, entry, gap) == covers(entry.span, point) } by {
-    prove is_before_gap(items, entry.opening(), gap) == (entry.span.start <= point)
-    prove is_before_gap(items, entry.closing(), gap) == (entry.span.end <= point)
-  }
+  prove every entry in entries { is_open_in(items, entry, gap) == covers(entry.span, point) }
 }
 
 // A serial number belongs to one key, and one that hasn't been given out isn't in the tree.

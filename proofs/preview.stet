@@ -275,12 +275,6 @@ proof fn stays_in_run<P: Ordered + Copy + Owned>(
   require from == if opened == first + 1 { opened } else { first }
   require end == if closing == last - 1 { closing } else { last }
   claim from < end and is_in_run(items, endpoint, from, end)
-
-  if items_without(items, opened, closing).find(endpoint) is some(found) {
-    spec at = found + Int(found >= opened - 1) + Int(found >= closing - 1)
-    prove items[at] == endpoint
-    prove from <= at < end
-  }
 }
 
 // Once a piece is added, the pieces hold each other span that starts before its end.
