@@ -423,6 +423,12 @@ pub fn SpanMap.preview_removal(self, key: K) -> List<Cluster<P>>? {
       piece_is_cluster(items, entries, entry, opened, closing, from, to, piece)
       has_both_ends(items, entries)
       pieces_hold_more(items, entries, entry, begin, from, to, pieces, piece)
+
+      // Without these, tuple points need the prover's longer search.
+      prove items[first].point <= piece.extent.start and piece.extent.end <= items[to - 1].point
+      prove if begin < from { items[from - 1].point <= items[to - 1].point }
+      prove every earlier in pieces { earlier.extent.end <= piece.extent.start }
+      prove are_clusters_in_order(others, pieces + [piece])
     }
 
     pieces.push(piece)
