@@ -101,7 +101,8 @@ A search may panic on a map that isn't valid, so a claim that makes one itself m
   the types above.
 - If a claim of your own rests on the package's, your program proves those again for each type of
   point that it uses. That works for the types above, and others may or may not pass. With floats,
-  don't count on `is_valid()` or on the claims about searches. Your other claims still pass.
+  don't count on `is_valid()` or on the claims about searches. Your other claims still pass,
+  though those on code that calls the package can take half a minute for each type, the first time.
 - A program that says `must not panic` can't change a map. `must only panic explicitly` is fine.
 
 ## What's only tested
@@ -112,5 +113,5 @@ A search may panic on a map that isn't valid, so a claim that makes one itself m
   test/large.stet, which also compares a million spans with a sweep.
 - That a map's memory follows the number of spans that it has now (tests/memory.tests).
 - That a program with those types of points and claims of its own can be proved and released
-  (test/importer.sh), and that one can rely on the package's claims (test/claimant.sh for Text
-  points, and slow/claimants.sh for the others).
+  (test/importer.sh and slow/importer.sh), and that one can rely on the package's claims
+  (test/claimant.sh for Text points, and slow/claimants.sh for the others).

@@ -90,6 +90,13 @@ fn main() {
 }
 END
 
+# For Track's claims, the prover tries some of the package's before it does without them, which takes
+# two minutes for all these types. So only slow/importer.sh keeps those, and `columns` keeps its own.
+if [ "${1-}" != all-claims ]; then
+  grep -vE '^  claim .*(@edits|result.size)' src/main.stet > fewer
+  mv fewer src/main.stet
+fi
+
 stet prove --thorough
 
 # A release proves more: every claim that a `must` line in the package rests on.
