@@ -1,12 +1,7 @@
 # Notes
 
 ## Open questions
-- **May a span have no length?** The spec doesn't say. Such a span is open at no point, so it would
-  be a cluster that `cluster_at` can't find, with a depth of 0. It's refused for now, and a caller
-  with instants, such as log lines, gives each the smallest length that its type has. Instants at one
-  point then form a cluster, and one at a span's start joins that span, while one at its end doesn't.
-- **Is a rare slow change acceptable?** The keys are in hash maps, so one `add` or `remove` in many
-  takes O(n) to resize them. Keeping keys in a tree would avoid that, but they'd need an order.
+None.
 
 ## What must always hold
 1. Two spans are in one cluster exactly when a chain of overlaps connects them.
@@ -24,13 +19,21 @@
 9. A program that imports the package can be proved and released, whatever its points are, if its
    own claims don't rest on the package's. So the package has no `proved require` or `must` line,
    and none of its types claims anything about the points in every value.
+10. After any adds, resizes and removals, a view lists each span that overlaps it, once, and no other.
+11. Spans that overlap never share a column, and a cluster takes exactly as many columns as its
+    greatest depth within the window.
+12. A small view of a huge cluster never means walking through the spans that are out of view, and a
+    peak never means walking through those that are in view.
 
 ## Other rules
+- A span with no length is refused, so a caller with instants gives each the smallest length that
+  its type has. One at a span's start then joins that span, while one at its end doesn't.
 - A point that isn't equal to itself, such as a NaN, can't start or end a span, and no span is open
   at one. 0.0 and -0.0 are the same point.
-- A window that's empty, backward or has a NaN holds no clusters and no keys.
+- A window that's empty, backward or has a NaN holds no clusters and no keys, and has no peak and an
+  empty layout.
 - `clusters_in` doesn't clip clusters to the window, and leaves out those that only touch it.
 - Keys whose spans start together are listed in the order that they were added. A resize keeps a
-  key's place in that order.
+  key's place in that order, and a key that's removed and added again goes last.
 - If both the key and the span of a change are wrong, the refusal names the key.
 - Different keys may have the same span, and each counts toward the depth.
