@@ -40,6 +40,12 @@ pub data Cluster<P: Ordered + Owned> {
   size: Int,        // The number of spans.
 }
 
+// Where a window is busiest.
+pub data Peak<P: Ordered + Owned> {
+  depth: Int,        // The most spans that are open at one point of the window.
+  stretch: Span<P>,  // From the earliest such point, until one of those spans or the window ends.
+}
+
 // Why a change was refused. The map is then as it was.
 pub type Refusal = duplicate_key | unknown_key | invalid_span
 
@@ -349,6 +355,21 @@ pub fn SpanMap.keys_starting_in(self, window: Span<P>) -> List<K> {
   @endpoints.collect_starts(first, last, edit serials)
   proof if @is_valid() { starts_name_keys(self, window, first, last) }
   serials.map(serial => @keys_by_serial.get(serial) else corrupt("each endpoint has a key"))
+}
+
+// Where a window is busiest, or none if no span overlaps it. It takes O(log n) time.
+pub fn SpanMap.peak_in(self, window: Span<P>) -> Peak<P>? {
+  if not is_span(window.start, window.end) { return none }
+  (first, last) = (@gap_at(window.start), @gap_before_starts(window.end))
+  if first > last { corrupt("the endpoints are in order") }
+  depth = @endpoints.peak(first, last)
+  if depth == 0 { return none }
+
+  // The level can only fall after this gap, so an endpoint that follows it in the window is an end.
+  gap = @endpoints.next_rise(first, depth) else corrupt("some gap has the highest level")
+  start = if gap > first { @endpoints.get(gap - 1).point } else { window.start }
+  end = if gap < last { @endpoints.get(gap).point } else { window.end }
+  Peak { depth, stretch: Span { start, end } }
 }
 
 // The clusters that would be left of a key's cluster if its span were removed, in order. The list

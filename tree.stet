@@ -183,6 +183,24 @@ pub fn Tree.next_dip(self, gap: Int, limit: Int) -> Int? {
   middle + (try node.right.next_dip(max(gap - middle, 0), limit - node.right_level()))
 }
 
+// Finds the first gap at or after `gap` whose level is at least `limit`.
+pub fn Tree.next_rise(self, gap: Int, limit: Int) -> Int? {
+  require gap >= 0
+  claim if result is some(found) { gap <= found <= @size }
+  claim if result is some(found) { level_at(@items(), found) >= limit }
+  claim every other in gap..(result else @size + 1) { level_at(@items(), other) < limit }
+  decreases @height
+
+  proof totals_are_right(self)
+  proof levels_split(self)
+  if gap > @size or @highest_level < limit { return none }
+  node = @root else return 0
+  if @lowest_level >= limit { return gap }
+  if node.left.next_rise(gap, limit) is some(found) { return found }
+  middle = node.right_gap()
+  middle + (try node.right.next_rise(max(gap - middle, 0), limit - node.right_level()))
+}
+
 // Finds the last gap at or before `gap` whose level is at most `limit`.
 pub fn Tree.previous_dip(self, gap: Int, limit: Int) -> Int? {
   claim if result is some(found) { 0 <= found <= gap and found <= @size }

@@ -59,7 +59,7 @@ test "a tree stays balanced as it grows and shrinks, in any order" {
   }
 }
 
-test "levels, peaks and dips are what counting along the list gives" (steps: List<Step>) {
+test "levels, peaks, dips and rises are what counting along the list gives" (steps: List<Step>) {
   (tree, model) = after(steps)
   levels = List.filled_by(model.size + 1, gap => {
     model[..gap].count(each => each.is_start) - model[..gap].count(each => not each.is_start)
@@ -72,6 +72,8 @@ test "levels, peaks and dips are what counting along the list gives" (steps: Lis
       next = levels[gap..].find_where(other => other <= limit).map(offset => gap + offset)
       previous = levels[..gap + 1].find_last_where(other => other <= limit)
       expect tree.next_dip(gap, limit) == next and tree.previous_dip(gap, limit) == previous
+      rise = levels[gap..].find_where(other => other >= limit).map(offset => gap + offset)
+      expect tree.next_rise(gap, limit) == rise
     }
   }
 }

@@ -134,6 +134,7 @@ fn expect_no_place<P: Ordered + Copy + Owned>(low: P, nan: P, high: P) {
     expect map.resize(0, start, end) fails :invalid_span
     window = Span { start, end }
     expect map.clusters_in(window).is_empty() and map.keys_starting_in(window).is_empty()
+    expect map.peak_in(window) is none
   }
 
   expect map.depth_at(nan) == 0 and map.cluster_at(nan) is none

@@ -1,6 +1,6 @@
 // Compares a SpanMap with a plain list of spans, and answers that are worked out from the spec's
 // own words.
-import clusters { Cluster, Span, SpanMap }
+import clusters { Cluster, Peak, Span, SpanMap }
 import random
 
 // There are few keys and points, so spans often tie, touch and nest.
@@ -60,6 +60,19 @@ fn keys_by_start(items: [Item]) -> List<Int> {
   items.sorted_by(item => item.start).map(item => item.key)
 }
 
+fn peak_in(items: [Item], window: Span<Int>) -> Peak<Int>? {
+  var peak: Peak<Int>? = none
+  for start in window.start..window.end {
+    open = open_at(items, start)
+    end = open.map(item => item.end).min() else continue
+    if open.size > (peak?.depth else 0) {
+      peak = Peak { depth: open.size, stretch: Span { start, end: min(end, window.end) } }
+    }
+  }
+
+  peak
+}
+
 // The model's points are small Ints. A scale gives the map a point of another type for each, in the
 // same order. Where a point has two spellings, as 0.0 does, spans with odd keys use the second.
 data Scale<P: Ordered + Copy + Owned> { points: List<P>, respelled: List<P> }
@@ -85,6 +98,10 @@ fn Scale.cluster(self, cluster: Cluster<Int>) -> Cluster<P> {
 
 fn Scale.clusters(self, clusters: [Cluster<Int>]) -> List<Cluster<P>> {
   clusters.map(cluster => @cluster(cluster))
+}
+
+fn Scale.peak(self, peak: Peak<Int>) -> Peak<P> {
+  Peak { depth: peak.depth, stretch: @span(peak.stretch) }
 }
 
 fn ints() -> Scale<Int> { scale_of(List.filled_by(point_count, i => i - 2)) }
@@ -169,8 +186,14 @@ fn Pair.expect_same_answers(self) {
       starting = items.filter(item => start <= item.start < end)
       expect map.clusters_in(window) == scale.clusters(in_view)
       expect map.keys_starting_in(window) == keys_by_start(starting)
+      @expect_same_view(Span { start, end })
     }
   }
+}
+
+fn Pair.expect_same_view(self, window: Span<Int>) {
+  Pair { scale, map, items } = self
+  expect map.peak_in(scale.span(window)) == peak_in(items, window).map(peak => scale.peak(peak))
 }
 
 fn expect_agreement<P: Ordered + Copy + Owned>(take scale: Scale<P>, steps: [Step]) {
