@@ -92,11 +92,11 @@ fn corrupt(assumed: Str) -> never { panic("{assumed}") }
 type Entry<P: Ordered + Copy + Owned> { span: Span<P>, serial: Size }
 
 fn Entry.opening(self) -> Endpoint<P> {
-  Endpoint { point: @span.start, is_start: true, serial: @serial }
+  Endpoint { point: @span.start, is_start: true, serial: @serial, span_end: @span.end }
 }
 
 fn Entry.closing(self) -> Endpoint<P> {
-  Endpoint { point: @span.end, is_start: false, serial: @serial }
+  Endpoint { point: @span.end, is_start: false, serial: @serial, span_end: @span.end }
 }
 
 pub fn SpanMap.new() -> SpanMap<K, P> {
@@ -354,7 +354,21 @@ pub fn SpanMap.keys_starting_in(self, window: Span<P>) -> List<K> {
   (first, last) = (@gap_before_starts(window.start), @gap_before_starts(window.end))
   @endpoints.collect_starts(first, last, edit serials)
   proof if @is_valid() { starts_name_keys(self, window, first, last) }
-  serials.map(serial => @keys_by_serial.get(serial) else corrupt("each endpoint has a key"))
+  @keys_of(serials)
+}
+
+// The keys of the spans that overlap a window, in order of their starts, and then of when they were
+// added. It takes O(log n) time for each, however many spans are out of view.
+pub fn SpanMap.keys_in(self, window: Span<P>) -> List<K> {
+  if not is_span(window.start, window.end) { return [] }
+  @keys_ending_after(@gap_before_starts(window.end), window.start)
+}
+
+// The keys of the spans that are open at a point, in the same order. It takes O(log n) time for
+// each.
+pub fn SpanMap.keys_at(self, point: P) -> List<K> {
+  if not is_comparable(point) { return [] }
+  @keys_ending_after(@gap_at(point), point)
 }
 
 // Where a window is busiest, or none if no span overlaps it. It takes O(log n) time.
@@ -578,18 +592,29 @@ fn SpanMap.extent_between(self, first: Int, last: Int) -> Span<P> {
   Span { start: @endpoints.get(first).point, end: @endpoints.get(last - 1).point }
 }
 
+// The keys of the spans that start before a gap and end after a point.
+fn SpanMap.keys_ending_after(self, gap: Int, point: P) -> List<K> {
+  var serials = List<Int>()
+  @endpoints.collect_ending_after(gap, point, edit serials)
+  @keys_of(serials)
+}
+
+fn SpanMap.keys_of(self, serials: [Int]) -> List<K> {
+  serials.map(serial => @keys_by_serial.get(serial) else corrupt("each endpoint has a key"))
+}
+
 // The gap that follows all the endpoints at or before a point. Its level is the depth there.
 fn SpanMap.gap_at(self, point: P) -> Int {
   claim 0 <= result <= @endpoints.size
 
-  @endpoints.count_before(Endpoint { point, is_start: true, serial: Int.max_value() })
+  @endpoints.count_before(Endpoint.after_starts(point))
 }
 
 // The gap between the ends at a point and the starts there.
 fn SpanMap.gap_before_starts(self, point: P) -> Int {
   claim 0 <= result <= @endpoints.size
 
-  @endpoints.count_before(Endpoint { point, is_start: true, serial: 0 })
+  @endpoints.count_before(Endpoint.before_starts(point))
 }
 
 fn add_endpoints<P: Ordered + Copy + Owned>(edit endpoints: Tree<P>, entry: Entry<P>) {

@@ -16,24 +16,39 @@ pub fn too_many() -> never { panic("a count has passed 2^56") }
 
 // One end of a span. Endpoints are ordered by their fields, so at any one point the ends come
 // before the starts, which is what keeps spans that merely touch apart. The serial number
-// identifies the span, and breaks ties.
-pub data Endpoint<P: Ordered + Owned> { point: P, is_start: Bool, serial: Int }
+// identifies the span, and breaks ties. `span_end` lets a search tell, from a span's start, whether
+// it's still open at some later point.
+pub data Endpoint<P: Ordered + Copy + Owned> { point: P, is_start: Bool, serial: Int, span_end: P }
 
 Endpoint is Ordered
+
+// A bound to search for, which comes between the ends at a point and the starts there.
+pub fn Endpoint.before_starts(point: P) -> Endpoint<P> {
+  Endpoint { point, is_start: true, serial: -1, span_end: point }
+}
+
+// A bound to search for, which comes after all the endpoints at a point.
+pub fn Endpoint.after_starts(point: P) -> Endpoint<P> {
+  Endpoint { point, is_start: true, serial: Int.max_value(), span_end: point }
+}
 
 fn Endpoint.level_change(self) -> Int {
   if @is_start { 1 } else { -1 }
 }
 
+// Whether this is the start of a span that ends after a point.
+pub fn Endpoint.opens_past(self, point: P) -> Bool { @is_start and point < @span_end }
+
 // A tree's totals are kept beside the pointer to its root, so a search can rule a subtree out
 // without loading it.
-pub type Tree<P: Ordered + Owned> {
+pub type Tree<P: Ordered + Copy + Owned> {
   root: Box<Node<P>>?,
   height: Int,
   pub readonly size: Size,
   last_level: Int,
   lowest_level: Int,
   highest_level: Int,
+  latest_end: P?,  // The latest end of the spans that start in this tree.
 }
   // These are what keep each index in range, and each sum from overflowing.
   where match root {
@@ -54,7 +69,7 @@ pub type Tree<P: Ordered + Owned> {
         == max(node.left.highest_level, node.right_level() + node.right.highest_level)
   }
 
-type Node<P: Ordered + Owned> { left: Tree<P>, endpoint: Endpoint<P>, right: Tree<P> }
+type Node<P: Ordered + Copy + Owned> { left: Tree<P>, endpoint: Endpoint<P>, right: Tree<P> }
 
 // The gap that follows the node's own endpoint, which is gap 0 of its right side.
 fn Node.right_gap(self) -> Int { @left.size + 1 }
@@ -66,10 +81,31 @@ fn Node.size(self) -> Int { @right_gap() + @right.size }
 
 fn Node.height_difference(self) -> Int { (@left.height - @right.height).abs() }
 
+fn Node.latest_end(self) -> P? {
+  sides = later(@left.latest_end, @right.latest_end)
+  if @endpoint.is_start and not is_after(sides, @endpoint.span_end) { return @endpoint.span_end }
+  sides
+}
+
+fn later<P: Ordered>(a: P?, b: P?) -> read P? {
+  if b is some(point) and not is_after(a, point) { return point }
+  try a
+}
+
+fn is_after<P: Ordered>(end: read P?, point: P) -> Bool { end is some(latest) and point < latest }
+
 pub fn Tree.empty() -> Tree<P> {
   claim result.items().is_empty()
 
-  Tree { root: none, height: 0, size: 0, last_level: 0, lowest_level: 0, highest_level: 0 }
+  Tree {
+    root: none,
+    height: 0,
+    size: 0,
+    last_level: 0,
+    lowest_level: 0,
+    highest_level: 0,
+    latest_end: none,
+  }
 }
 
 // Makes a tree from a node whose two sides differ in height by at most 1.
@@ -87,6 +123,7 @@ fn Tree.of(take node: Box<Node<P>>) -> Tree<P> {
     last_level: node.right_level() + node.right.last_level,
     lowest_level: min(node.left.lowest_level, node.right_level() + node.right.lowest_level),
     highest_level: max(node.left.highest_level, node.right_level() + node.right.highest_level),
+    latest_end: node.latest_end(),
     root: node,
   }
 }
@@ -120,6 +157,19 @@ pub fn Tree.collect_starts(self, first: Int, last: Int, edit serials: List<Int>)
   node.left.collect_starts(first, last, edit serials)
   if first < middle <= last and node.endpoint.is_start { serials.push(node.endpoint.serial) }
   node.right.collect_starts(max(first - middle, 0), last - middle, edit serials)
+}
+
+// Appends the serial numbers of the spans that start before a gap and end after a point, in order.
+// It skips each subtree whose spans have all ended by then, so it takes O(log n) time for each.
+pub fn Tree.collect_ending_after(self, gap: Int, point: P, edit serials: List<Int>) {
+  decreases @height
+
+  if gap <= 0 or not is_after(@latest_end, point) { return }
+  node = @root else return
+  middle = node.right_gap()
+  node.left.collect_ending_after(gap, point, edit serials)
+  if middle <= gap and node.endpoint.opens_past(point) { serials.push(node.endpoint.serial) }
+  node.right.collect_ending_after(gap - middle, point, edit serials)
 }
 
 // Counts the endpoints that come before `bound`, which needn't be in the tree.
@@ -290,7 +340,7 @@ inline fn Tree.put_root(edit self, take node: Box<Node<P>>) {
 }
 
 // Makes a tree from a node whose two sides differ in height by at most 2.
-fn rebalanced<P: Ordered + Owned>(take node: Box<Node<P>>) -> Tree<P> {
+fn rebalanced<P: Ordered + Copy + Owned>(take node: Box<Node<P>>) -> Tree<P> {
   spec taller = (old node).taller_side()
   require node.height_difference() <= 2
   claim never panics except [too_many]
@@ -323,7 +373,7 @@ fn rebalanced<P: Ordered + Owned>(take node: Box<Node<P>>) -> Tree<P> {
 }
 
 // Lifts `child`, which was taken from the right of `parent`, above it.
-inline fn rotate_left<P: Ordered + Owned>(
+inline fn rotate_left<P: Ordered + Copy + Owned>(
   take parent: Box<Node<P>>,
   take child: Box<Node<P>>,
 ) -> Box<Node<P>> {
@@ -333,7 +383,7 @@ inline fn rotate_left<P: Ordered + Owned>(
 }
 
 // Lifts `child`, which was taken from the left of `parent`, above it.
-inline fn rotate_right<P: Ordered + Owned>(
+inline fn rotate_right<P: Ordered + Copy + Owned>(
   take parent: Box<Node<P>>,
   take child: Box<Node<P>>,
 ) -> Box<Node<P>> {
@@ -356,14 +406,14 @@ spec fn Node.taller_side(self) -> Int { max(@left.height, @right.height) }
 
 spec fn Node.items(self) -> [Endpoint<P>] { @left.items() + [@endpoint] + @right.items() }
 
-pub spec fn is_ordered<P: Ordered + Owned>(items: [Endpoint<P>]) -> Bool {
+pub spec fn is_ordered<P: Ordered + Copy + Owned>(items: [Endpoint<P>]) -> Bool {
   every j in 0..items.size {
     every i in 0..j { items[i] < items[j] }
   }
 }
 
 // Whether this is the gap where `bound` belongs.
-pub spec fn is_gap_for<P: Ordered + Owned>(
+pub spec fn is_gap_for<P: Ordered + Copy + Owned>(
   items: [Endpoint<P>],
   bound: Endpoint<P>,
   gap: Int,
@@ -372,7 +422,7 @@ pub spec fn is_gap_for<P: Ordered + Owned>(
 }
 
 // The starts that lie between two gaps, either of which may be out of range.
-pub spec fn starts_between<P: Ordered + Owned>(
+pub spec fn starts_between<P: Ordered + Copy + Owned>(
   items: [Endpoint<P>],
   first: Int,
   last: Int,
@@ -383,7 +433,7 @@ pub spec fn starts_between<P: Ordered + Owned>(
   if from < to { items[from..to].filter(item => item.is_start) } else { [] }
 }
 
-pub spec fn level_at<P: Ordered + Owned>(items: [Endpoint<P>], gap: Int) -> Int {
+pub spec fn level_at<P: Ordered + Copy + Owned>(items: [Endpoint<P>], gap: Int) -> Int {
   opaque
 
   require 0 <= gap <= items.size
@@ -391,7 +441,7 @@ pub spec fn level_at<P: Ordered + Owned>(items: [Endpoint<P>], gap: Int) -> Int 
   items[..gap].sum(item => if item.is_start { 1 } else { -1 })
 }
 
-pub spec fn is_peak<P: Ordered + Owned>(
+pub spec fn is_peak<P: Ordered + Copy + Owned>(
   items: [Endpoint<P>],
   first: Int,
   last: Int,

@@ -1,13 +1,13 @@
 type Point = Int where 0 <= it < 8
-type Step = insert(Point, Bool) | remove(u8)
+type Step = insert(Point, Bool, Point) | remove(u8)
 
 // Takes the steps in a tree and in a sorted list, and returns both.
 fn after(steps: [Step]) -> (Tree<Int>, List<Endpoint<Int>>) {
   var tree = Tree<Int>.empty(), model = List<Endpoint<Int>>()
   for serial, step in steps {
     match step {
-      :insert(point, is_start) => {
-        endpoint = Endpoint<Int> { point, is_start, serial }
+      :insert(point, is_start, span_end) => {
+        endpoint = Endpoint<Int> { point, is_start, serial, span_end }
         tree.insert(endpoint)
         model.push(endpoint)
         model.sort()
@@ -41,7 +41,7 @@ test "a tree holds what a sorted list does" (steps: List<Step>) {
 }
 
 test "at one point, the ends come before the starts" {
-  (tree, _) = after([:insert(3, true), :insert(3, false), :insert(2, true)])
+  (tree, _) = after([:insert(3, true, 4), :insert(3, false, 3), :insert(2, true, 5)])
   expect List.filled_by(3, index => tree.get(index).serial) == [2, 1, 0]
 }
 
@@ -49,7 +49,7 @@ test "a tree stays balanced as it grows and shrinks, in any order" {
   stride = each(1, -1, 389)
   var tree = Tree<Int>.empty()
   for serial in 0..1000 {
-    tree.insert(Endpoint { point: serial * stride % 1000, is_start: true, serial })
+    tree.insert(Endpoint { point: serial * stride % 1000, is_start: true, serial, span_end: 1000 })
   }
 
   expect measured_height(tree) <= 14
@@ -87,4 +87,34 @@ test "the starts between two gaps are those that the list has there" (steps: Lis
       expect serials == model[first..last].filter(each => each.is_start).map(each => each.serial)
     }
   }
+}
+
+test "the spans that end after a point are those that the list has" (steps: List<Step>) {
+  (tree, model) = after(steps)
+  for gap in 0..=model.size {
+    for point in -1..8 {
+      var serials = List<Int>()
+      tree.collect_ending_after(gap, point, edit serials)
+      expected = model[..gap].filter(each => each.is_start and each.span_end > point)
+      expect serials == expected.map(each => each.serial)
+    }
+  }
+}
+
+// Gathers the ends of a tree's spans, and checks each stored latest end on the way.
+fn checked_ends(tree: Tree<Int>) -> List<Int> {
+  var ends = List<Int>()
+  if tree.root is some(node) {
+    ends = checked_ends(node.left) + checked_ends(node.right)
+    if node.endpoint.is_start { ends.push(node.endpoint.span_end) }
+  }
+
+  expect tree.latest_end == ends.max()
+  ends
+}
+
+// One that's too late would give the right answers, but only after a walk.
+test "no subtree's latest end is stale" (steps: List<Step>) {
+  (tree, _) = after(steps)
+  _ = checked_ends(tree)
 }

@@ -149,7 +149,7 @@ proof fn level_is_depth<P: Ordered + Copy + Owned>(
   gap: Int,
 ) {
   require is_index_of(items, entries)
-  require is_gap_for(items, Endpoint { point, is_start: true, serial: Int.max_value() }, gap)
+  require is_gap_for(items, Endpoint.after_starts(point), gap)
   claim level_at(items, gap) == open_at(entries, point)
 
   level_counts_spans(items, entries, gap)

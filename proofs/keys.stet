@@ -10,8 +10,8 @@ proof fn starts_are_in_window<P: Ordered + Copy + Owned>(
   spec starts = tree.starts_between(items, first, last)
 
   require is_ordered(items), every item in items { item.serial >= 0 }
-  require is_gap_for(items, Endpoint { point: window.start, is_start: true, serial: 0 }, first)
-  require is_gap_for(items, Endpoint { point: window.end, is_start: true, serial: 0 }, last)
+  require is_gap_for(items, Endpoint.before_starts(window.start), first)
+  require is_gap_for(items, Endpoint.before_starts(window.end), last)
 
   claim is_ordered(starts)
   claim every item in starts {
@@ -40,8 +40,8 @@ proof fn starts_name_keys<K: Key + Copy + Owned, P: Ordered + Copy + Owned>(
   spec starts = tree.starts_between(items, first, last)
 
   require map.is_valid()
-  require is_gap_for(items, Endpoint { point: window.start, is_start: true, serial: 0 }, first)
-  require is_gap_for(items, Endpoint { point: window.end, is_start: true, serial: 0 }, last)
+  require is_gap_for(items, Endpoint.before_starts(window.start), first)
+  require is_gap_for(items, Endpoint.before_starts(window.end), last)
 
   claim is_ordered(starts)
   claim every start in starts { map.is_named(start) and covers(window, start.point) }

@@ -108,7 +108,7 @@ proof fn run_is_bridged<P: Ordered + Copy + Owned>(
   require items[first].point < point < items[last - 1].point
   claim is_bridged(entries, point)
 
-  spec bound = Endpoint { point, is_start: true, serial: 0 }
+  spec bound = Endpoint.before_starts(point)
   spec gap = gap_for(items, bound)
   open_spans(items, entries, gap)
   has_both_ends(items, entries)
@@ -188,7 +188,7 @@ proof fn run_has_depth<P: Ordered + Copy + Owned>(
   prove every point: P {
     if covers(extent, point) { open_at(entries, point) <= depth }
   } by {
-    spec gap = gap_for(items, Endpoint { point, is_start: true, serial: Int.max_value() })
+    spec gap = gap_for(items, Endpoint.after_starts(point))
     level_is_depth(items, entries, point, gap)
   }
 }
@@ -307,12 +307,8 @@ proof fn window_holds_starts<P: Ordered + Copy + Owned>(
   last: Int,
 ) {
   require is_index_of(items, entries), 0 <= first <= gap
-  require is_gap_for(
-    items,
-    Endpoint { point: window.start, is_start: true, serial: Int.max_value() },
-    gap,
-  )
-  require is_gap_for(items, Endpoint { point: window.end, is_start: true, serial: 0 }, last)
+  require is_gap_for(items, Endpoint.after_starts(window.start), gap)
+  require is_gap_for(items, Endpoint.before_starts(window.end), last)
   require level_at(items, first) == 0
   claim every entry in entries {
     if overlap(entry.span, window) {

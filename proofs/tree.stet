@@ -2,7 +2,7 @@
 part of tree
 
 // The levels of a list that's joined from two others, around one more endpoint.
-proof fn levels_of_join<P: Ordered + Owned>(
+proof fn levels_of_join<P: Ordered + Copy + Owned>(
   left: [Endpoint<P>],
   middle: Endpoint<P>,
   right: [Endpoint<P>],
@@ -17,7 +17,7 @@ proof fn levels_of_join<P: Ordered + Owned>(
     }
 }
 
-proof fn last_level_is_right<P: Ordered + Owned>(tree: Tree<P>) {
+proof fn last_level_is_right<P: Ordered + Copy + Owned>(tree: Tree<P>) {
   claim tree.last_level == level_at(tree.items(), tree.size)
 
   if tree.root is some(node) {
@@ -27,7 +27,7 @@ proof fn last_level_is_right<P: Ordered + Owned>(tree: Tree<P>) {
 }
 
 // A tree's levels are its left side's, and then its right side's, raised by what came before.
-proof fn levels_split<P: Ordered + Owned>(tree: Tree<P>) {
+proof fn levels_split<P: Ordered + Copy + Owned>(tree: Tree<P>) {
   claim if tree.root is some(node) {
     every gap in 0..=node.left.size {
       level_at(tree.items(), gap) == level_at(node.left.items(), gap)
@@ -61,7 +61,7 @@ proof fn levels_split<P: Ordered + Owned>(tree: Tree<P>) {
   }
 }
 
-proof fn totals_are_right<P: Ordered + Owned>(tree: Tree<P>) {
+proof fn totals_are_right<P: Ordered + Copy + Owned>(tree: Tree<P>) {
   claim every gap in 0..=tree.size { tree.lowest_level <= level_at(tree.items(), gap) }
   claim is_peak(tree.items(), 0, tree.size, tree.highest_level)
 
@@ -72,7 +72,7 @@ proof fn totals_are_right<P: Ordered + Owned>(tree: Tree<P>) {
   }
 }
 
-proof fn has_only_ends<P: Ordered + Owned>(tree: Tree<P>) {
+proof fn has_only_ends<P: Ordered + Copy + Owned>(tree: Tree<P>) {
   claim if not tree.has_starts() {
     every item in tree.items() { not item.is_start }
   }
@@ -83,7 +83,7 @@ proof fn has_only_ends<P: Ordered + Owned>(tree: Tree<P>) {
   }
 }
 
-proof fn starts_of_join<P: Ordered + Owned>(
+proof fn starts_of_join<P: Ordered + Copy + Owned>(
   left: [Endpoint<P>],
   right: [Endpoint<P>],
   first: Int,
@@ -95,7 +95,7 @@ proof fn starts_of_join<P: Ordered + Owned>(
 }
 
 // A tree's starts are its left side's, its root if that's one, and then its right side's.
-proof fn starts_split<P: Ordered + Owned>(tree: Tree<P>, first: Int, last: Int) {
+proof fn starts_split<P: Ordered + Copy + Owned>(tree: Tree<P>, first: Int, last: Int) {
   claim if last <= 0 or first >= tree.size or not tree.has_starts() {
     starts_between(tree.items(), first, last).is_empty()
   }
@@ -138,7 +138,7 @@ proof fn powers_grow(smaller: Int, larger: Int) {
 }
 
 // A tree's size at least doubles with every two levels, so its height is O(log n).
-pub proof fn height_is_logarithmic<P: Ordered + Owned>(tree: Tree<P>) {
+pub proof fn height_is_logarithmic<P: Ordered + Copy + Owned>(tree: Tree<P>) {
   claim power_of_two(tree.height / 2) <= tree.size + 1
 
   if tree.root is some(node) {
@@ -151,7 +151,7 @@ pub proof fn height_is_logarithmic<P: Ordered + Owned>(tree: Tree<P>) {
   }
 }
 
-proof fn node_is_shallow<P: Ordered + Owned>(node: Node<P>) {
+proof fn node_is_shallow<P: Ordered + Copy + Owned>(node: Node<P>) {
   claim if node.height_difference() <= 1 and node.size() <= (1 << 56) {
     node.left.height < max_height and node.right.height < max_height
   }

@@ -134,10 +134,10 @@ fn expect_no_place<P: Ordered + Copy + Owned>(low: P, nan: P, high: P) {
     expect map.resize(0, start, end) fails :invalid_span
     window = Span { start, end }
     expect map.clusters_in(window).is_empty() and map.keys_starting_in(window).is_empty()
-    expect map.peak_in(window) is none
+    expect map.keys_in(window).is_empty() and map.peak_in(window) is none
   }
 
-  expect map.depth_at(nan) == 0 and map.cluster_at(nan) is none
+  expect map.depth_at(nan) == 0 and map.cluster_at(nan) is none and map.keys_at(nan).is_empty()
   expect map.clusters() == [cluster(low, high, 1, 1)]
 }
 

@@ -60,6 +60,10 @@ fn keys_by_start(items: [Item]) -> List<Int> {
   items.sorted_by(item => item.start).map(item => item.key)
 }
 
+fn items_in(items: [Item], window: Span<Int>) -> List<Item> {
+  items.filter(item => max(item.start, window.start) < min(item.end, window.end))
+}
+
 fn peak_in(items: [Item], window: Span<Int>) -> Peak<Int>? {
   var peak: Peak<Int>? = none
   for start in window.start..window.end {
@@ -168,6 +172,7 @@ fn Pair.expect_same_answers(self) {
   for point in -1..=last_point {
     open = open_at(items, point)
     expect map.depth_at(scale.point(point)) == open.size
+    expect map.keys_at(scale.point(point)) == keys_by_start(open)
     expect map.cluster_at(scale.point(point))
       == open.first().map(found => scale.cluster(cluster_from(items, found)))
   }
@@ -193,6 +198,7 @@ fn Pair.expect_same_answers(self) {
 
 fn Pair.expect_same_view(self, window: Span<Int>) {
   Pair { scale, map, items } = self
+  expect map.keys_in(scale.span(window)) == keys_by_start(items_in(items, window))
   expect map.peak_in(scale.span(window)) == peak_in(items, window).map(peak => scale.peak(peak))
 }
 
