@@ -39,6 +39,11 @@ fn Endpoint.level_change(self) -> Int {
 // Whether this is the start of a span that ends after a point.
 pub fn Endpoint.opens_past(self, point: P) -> Bool { @is_start and point < @span_end }
 
+// Whether this is the start of a span that ends at or after `latest_end`.
+fn Endpoint.ends_last(self, latest_end: read P?) -> Bool {
+  @is_start and not is_after(latest_end, @span_end)
+}
+
 // A tree's totals are kept beside the pointer to its root, so a search can rule a subtree out
 // without loading it.
 pub type Tree<P: Ordered + Copy + Owned> {
@@ -81,9 +86,11 @@ fn Node.size(self) -> Int { @right_gap() + @right.size }
 
 fn Node.height_difference(self) -> Int { (@left.height - @right.height).abs() }
 
+// This copies a point, which may allocate. So a change hands each subtree's latest end on, and only
+// works it out again where it may have moved.
 fn Node.latest_end(self) -> P? {
   sides = later(@left.latest_end, @right.latest_end)
-  if @endpoint.is_start and not is_after(sides, @endpoint.span_end) { return @endpoint.span_end }
+  if @endpoint.ends_last(sides) { return @endpoint.span_end }
   sides
 }
 
@@ -109,7 +116,7 @@ pub fn Tree.empty() -> Tree<P> {
 }
 
 // Makes a tree from a node whose two sides differ in height by at most 1.
-fn Tree.of(take node: Box<Node<P>>) -> Tree<P> {
+fn Tree.of(take latest_end: P?, take node: Box<Node<P>>) -> Tree<P> {
   claim result.items() == (old node).items()
   claim result.size == (old node).size()
 
@@ -123,7 +130,7 @@ fn Tree.of(take node: Box<Node<P>>) -> Tree<P> {
     last_level: node.right_level() + node.right.last_level,
     lowest_level: min(node.left.lowest_level, node.right_level() + node.right.lowest_level),
     highest_level: max(node.left.highest_level, node.right_level() + node.right.highest_level),
-    latest_end: node.latest_end(),
+    latest_end,
     root: node,
   }
 }
@@ -281,8 +288,10 @@ pub fn Tree.insert(edit self, take endpoint: Endpoint<P>) {
   claim never panics except ["deep recursion", too_many]
   decreases @height
 
+  var latest_end = @latest_end.take()
+  if endpoint.ends_last(latest_end) { latest_end = endpoint.span_end }
   var node = @take_root() else {
-    self = Tree.of(Box.of(Node { left: Tree.empty(), endpoint, right: Tree.empty() }))
+    self = Tree.of(latest_end, Box.of(Node { left: Tree.empty(), endpoint, right: Tree.empty() }))
     return
   }
 
@@ -293,7 +302,7 @@ pub fn Tree.insert(edit self, take endpoint: Endpoint<P>) {
   prove node.items() == before[..gap] + [old endpoint] + before[gap..]
   prove node.height_difference() <= 2 and old @height - 1 <= node.taller_side() <= old @height
   prove node.height_difference() <= 1 or node.taller_side() == old @height
-  @put_root(node)
+  @put_root(latest_end, node)
 }
 
 // Removes and returns the endpoint that has `index` others before it.
@@ -307,6 +316,7 @@ pub fn Tree.remove(edit self, index: Int) -> Endpoint<P> {
   claim never panics except ["deep recursion", too_many]
   decreases @height
 
+  var latest_end = @latest_end.take()
   var node = @take_root() else panic("the index is less than the tree's size")
   if index == node.left.size and node.right.size == 0 {
     self = node.left.take_all()
@@ -325,7 +335,8 @@ pub fn Tree.remove(edit self, index: Int) -> Endpoint<P> {
 
   prove node.height_difference() <= 2 and old @height - 2 <= node.taller_side() <= old @height - 1
   prove node.height_difference() <= 1 or node.taller_side() == old @height - 1
-  @put_root(node)
+  if removed.ends_last(latest_end) { latest_end = node.latest_end() }
+  @put_root(latest_end, node)
   removed
 }
 
@@ -334,13 +345,13 @@ inline fn Tree.take_all(edit self) -> Tree<P> { replace(edit self, Tree.empty())
 inline fn Tree.take_root(edit self) -> Box<Node<P>>? { @take_all().root }
 
 // Puts back the root that was taken, once one of its sides has gained or lost an endpoint.
-inline fn Tree.put_root(edit self, take node: Box<Node<P>>) {
+inline fn Tree.put_root(edit self, take latest_end: P?, take node: Box<Node<P>>) {
   if node.height_difference() > 2 { panic("one endpoint moves a side's height by at most 1") }
-  self = rebalanced(node)
+  self = rebalanced(latest_end, node)
 }
 
 // Makes a tree from a node whose two sides differ in height by at most 2.
-fn rebalanced<P: Ordered + Copy + Owned>(take node: Box<Node<P>>) -> Tree<P> {
+fn rebalanced<P: Ordered + Copy + Owned>(take latest_end: P?, take node: Box<Node<P>>) -> Tree<P> {
   spec taller = (old node).taller_side()
   require node.height_difference() <= 2
   claim never panics except [too_many]
@@ -356,7 +367,7 @@ fn rebalanced<P: Ordered + Copy + Owned>(take node: Box<Node<P>>) -> Tree<P> {
       child = rotate_left(child, grandchild)
     }
 
-    return Tree.of(rotate_right(node, child))
+    return Tree.of(latest_end, rotate_right(node, child))
   }
 
   if node.right.height > node.left.height + 1 {
@@ -366,10 +377,10 @@ fn rebalanced<P: Ordered + Copy + Owned>(take node: Box<Node<P>>) -> Tree<P> {
       child = rotate_right(child, grandchild)
     }
 
-    return Tree.of(rotate_left(node, child))
+    return Tree.of(latest_end, rotate_left(node, child))
   }
 
-  Tree.of(node)
+  Tree.of(latest_end, node)
 }
 
 // Lifts `child`, which was taken from the right of `parent`, above it.
@@ -378,7 +389,7 @@ inline fn rotate_left<P: Ordered + Copy + Owned>(
   take child: Box<Node<P>>,
 ) -> Box<Node<P>> {
   parent.right = child.left.take_all()
-  child.left = Tree.of(parent)
+  child.left = Tree.of(parent.latest_end(), parent)
   child
 }
 
@@ -388,7 +399,7 @@ inline fn rotate_right<P: Ordered + Copy + Owned>(
   take child: Box<Node<P>>,
 ) -> Box<Node<P>> {
   parent.left = child.right.take_all()
-  child.right = Tree.of(parent)
+  child.right = Tree.of(parent.latest_end(), parent)
   child
 }
 
