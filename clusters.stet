@@ -18,6 +18,7 @@
 
 pub module
 
+part columns
 part rules
 part laws
 part proofs/endpoints
@@ -44,6 +45,14 @@ pub data Cluster<P: Ordered + Owned> {
 pub data Peak<P: Ordered + Owned> {
   depth: Int,        // The most spans that are open at one point of the window.
   stretch: Span<P>,  // From the earliest such point, until one of those spans or the window ends.
+}
+
+// Where to draw a span that's in view.
+pub data Placement<K: Owned, P: Ordered + Owned> {
+  key: K,
+  span: Span<P>,      // All of it, even if it reaches out of the window.
+  column: Int,        // Columns are numbered from 0.
+  column_count: Int,  // The number of columns that its cluster takes in this layout.
 }
 
 // Why a change was refused. The map is then as it was.
@@ -384,6 +393,21 @@ pub fn SpanMap.peak_in(self, window: Span<P>) -> Peak<P>? {
   start = if gap > first { @endpoints.get(gap - 1).point } else { window.start }
   end = if gap < last { @endpoints.get(gap).point } else { window.end }
   Peak { depth, stretch: Span { start, end } }
+}
+
+// The spans that overlap a window, in the order of `keys_in`. Each gets the lowest column that
+// isn't held by an earlier one that overlaps it. Spans out of view take no column, so a span's can
+// change as the window moves. It takes O(log n) time for each.
+pub fn SpanMap.layout(self, window: Span<P>) -> List<Placement<K, P>> {
+  keys = @keys_in(window)
+  slots = assign_columns(keys.map(key => @get(key) else corrupt("each key in view has a span")))
+  counts = column_counts(slots)
+  List.filled_by(keys.size, at => Placement {
+    key: keys[at],
+    span: slots[at].span,
+    column: slots[at].column,
+    column_count: counts[at],
+  })
 }
 
 // The clusters that would be left of a key's cluster if its span were removed, in order. The list

@@ -1,6 +1,6 @@
 // Compares a SpanMap with a plain list of spans, and answers that are worked out from the spec's
 // own words.
-import clusters { Cluster, Peak, Span, SpanMap }
+import clusters { Cluster, Peak, Placement, Span, SpanMap }
 import random
 
 // There are few keys and points, so spans often tie, touch and nest.
@@ -77,6 +77,26 @@ fn peak_in(items: [Item], window: Span<Int>) -> Peak<Int>? {
   peak
 }
 
+fn layout(items: [Item], window: Span<Int>) -> List<Placement<Int, Int>> {
+  in_view = items_in(items, window).sorted_by(item => item.start)
+  var columns = Map<Int, Int>()
+  for item in in_view {
+    var column = 0
+    while in_view.any(other => overlap(item, other) and columns.get(other.key) == column) {
+      column += 1
+    }
+
+    columns[item.key] = column
+  }
+
+  in_view.map(item => Placement {
+    key: item.key,
+    span: Span { start: item.start, end: item.end },
+    column: columns.get(item.key) else panic("it's in view"),
+    column_count: Set.of(connected(items, item).filter_map(other => columns.get(other.key))).size,
+  })
+}
+
 // The model's points are small Ints. A scale gives the map a point of another type for each, in the
 // same order. Where a point has two spellings, as 0.0 does, spans with odd keys use the second.
 data Scale<P: Ordered + Copy + Owned> { points: List<P>, respelled: List<P> }
@@ -106,6 +126,11 @@ fn Scale.clusters(self, clusters: [Cluster<Int>]) -> List<Cluster<P>> {
 
 fn Scale.peak(self, peak: Peak<Int>) -> Peak<P> {
   Peak { depth: peak.depth, stretch: @span(peak.stretch) }
+}
+
+fn Scale.placement(self, placement: Placement<Int, Int>) -> Placement<Int, P> {
+  Placement { key, span, column, column_count } = placement
+  Placement { key, span: @span(span), column, column_count }
 }
 
 fn ints() -> Scale<Int> { scale_of(List.filled_by(point_count, i => i - 2)) }
@@ -200,6 +225,7 @@ fn Pair.expect_same_view(self, window: Span<Int>) {
   Pair { scale, map, items } = self
   expect map.keys_in(scale.span(window)) == keys_by_start(items_in(items, window))
   expect map.peak_in(scale.span(window)) == peak_in(items, window).map(peak => scale.peak(peak))
+  expect map.layout(scale.span(window)) == layout(items, window).map(each => scale.placement(each))
 }
 
 fn expect_agreement<P: Ordered + Copy + Owned>(take scale: Scale<P>, steps: [Step]) {
