@@ -10,16 +10,29 @@ const large = 131_072
 const most_slowdown = 40.0
 
 // How the spans lie. Span number i starts at or before 2i, and all of them end by 4 * count.
-type Shape = apart | chain | nested | pile | staircase
+type Shape = apart | chain | covered | nested | pile | staircase
 
 fn Shape.span(self, i: Int, count: Int) -> (Int, Int) {
   match self {
     :apart => (2 * i, 2 * i + 1)
     :chain => (2 * i, 2 * i + 3)
+    // Two spans cover the rest, since with just one, its preview would be a long answer.
+    :covered => if i < 2 { (0, 4 * count) } else { (2 * i, 2 * i + 1) }
     :nested => (2 * i, 4 * count - 2 * i)
     :pile => (0, 4 * count)
     :staircase => (2 * i, 2 * i + 2 * count)
   }
+}
+
+// A window with at most three spans in view. It's near span number i, unless that's in a crowd.
+fn Shape.quiet_window(self, i: Int, count: Int) -> Span<Int> {
+  start = match self {
+    :apart | :chain | :covered => 2 * i
+    :nested | :staircase => 4 * count - 5
+    :pile => 4 * count
+  }
+
+  Span { start, end: start + 3 }
 }
 
 type Call =
@@ -33,6 +46,10 @@ type Call =
   | clusters_in_the_rest
   | keys_in_a_short_window
   | keys_in_the_rest
+  | keys_in_view
+  | keys_at
+  | layout
+  | peak_in_a_long_window
 
 // Makes a call near span number i, whose answer is short. It returns a number from that answer, so
 // that the call can't be optimized away.
@@ -40,6 +57,7 @@ fn Call.make(self, edit map: SpanMap<Int, Int>, shape: Shape, i: Int) -> Int {
   count = map.size()
   (start, end) = shape.span(i, count)
   short = Span { start: 2 * i + 1, end: 2 * i + 3 }
+  quiet = shape.quiet_window(i, count)
 
   // This holds at most one start, and in most shapes nearly all of the ends.
   the_rest = Span { start: 2 * count - 2 - i % 2, end: 4 * count + 1 }
@@ -61,6 +79,10 @@ fn Call.make(self, edit map: SpanMap<Int, Int>, shape: Shape, i: Int) -> Int {
     :clusters_in_the_rest => map.clusters_in(the_rest).size
     :keys_in_a_short_window => map.keys_starting_in(short).size
     :keys_in_the_rest => map.keys_starting_in(the_rest).size
+    :keys_in_view => map.keys_in(quiet).size
+    :keys_at => map.keys_at(quiet.start).size
+    :layout => map.layout(quiet).size
+    :peak_in_a_long_window => map.peak_in(Span { start: i, end: 4 * count - i })?.depth else 0
   }
 }
 
