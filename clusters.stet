@@ -85,6 +85,7 @@ pub type SpanMap<K: Key + Copy + Owned, P: Ordered + Copy + Owned> {
 pub spec fn SpanMap.is_valid(self) -> Bool {
   // The tree holds just the spans' endpoints, and each span's serial number leads back to its key.
   is_index_of(@endpoints.items(), @entries.values())
+    and @endpoints.knows_ends()
     and (every key, entry in @entries {
       entry.serial < @next_serial and @keys_by_serial.get(entry.serial) == key
     })
@@ -650,6 +651,7 @@ fn add_endpoints<P: Ordered + Copy + Owned>(edit endpoints: Tree<P>, entry: Entr
   }
 
   claim endpoints.size == old endpoints.size + 2
+  claim if (old endpoints).knows_ends() { endpoints.knows_ends() }
 
   endpoints.insert(entry.opening())
   endpoints.insert(entry.closing())
@@ -664,6 +666,7 @@ fn remove_endpoints<P: Ordered + Copy + Owned>(edit endpoints: Tree<P>, entry: E
   }
 
   claim endpoints.size == old endpoints.size - 2
+  claim if (old endpoints).knows_ends() { endpoints.knows_ends() }
 
   remove_endpoint(edit endpoints, entry.opening())
   remove_endpoint(edit endpoints, entry.closing())
@@ -679,6 +682,7 @@ fn remove_endpoint<P: Ordered + Copy + Owned>(edit endpoints: Tree<P>, endpoint:
   }
 
   claim endpoints.size == old endpoints.size - 1
+  claim if (old endpoints).knows_ends() { endpoints.knows_ends() }
 
   index = endpoints.count_before(endpoint)
   if index == endpoints.size { corrupt("each span's endpoints are in the tree") }

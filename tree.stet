@@ -89,6 +89,8 @@ fn Node.height_difference(self) -> Int { (@left.height - @right.height).abs() }
 // This copies a point, which may allocate. So a change hands each subtree's latest end on, and only
 // works it out again where it may have moved.
 fn Node.latest_end(self) -> P? {
+  claim if @sides_know_ends() { is_latest_end(@items(), result) }
+
   sides = later(@left.latest_end, @right.latest_end)
   if @endpoint.ends_last(sides) { return @endpoint.span_end }
   sides
@@ -102,7 +104,7 @@ fn later<P: Ordered>(a: P?, b: P?) -> read P? {
 fn is_after<P: Ordered>(end: read P?, point: P) -> Bool { end is some(latest) and point < latest }
 
 pub fn Tree.empty() -> Tree<P> {
-  claim result.items().is_empty()
+  claim result.items().is_empty() and result.knows_ends()
 
   Tree {
     root: none,
@@ -119,6 +121,9 @@ pub fn Tree.empty() -> Tree<P> {
 fn Tree.of(take latest_end: P?, take node: Box<Node<P>>) -> Tree<P> {
   claim result.items() == (old node).items()
   claim result.size == (old node).size()
+  claim if (old node).sides_know_ends() and is_latest_end((old node).items(), old latest_end) {
+    result.knows_ends()
+  }
 
   size = Size.of(node.size()) else too_many()
   height = max(node.left.height, node.right.height) + 1
@@ -283,6 +288,7 @@ pub fn Tree.insert(edit self, take endpoint: Endpoint<P>) {
   spec gap = (old self).count_before(old endpoint)
   claim @items() == before[..gap] + [old endpoint] + before[gap..]
   claim @size == old @size + 1
+  claim if (old self).knows_ends() { @knows_ends() }
   claim old @height <= @height <= old @height + 1
   claim terminates
   claim never panics except ["deep recursion", too_many]
@@ -311,6 +317,7 @@ pub fn Tree.remove(edit self, index: Int) -> Endpoint<P> {
   require 0 <= index < @size
   claim result == before[index] and @items() == before[..index] + before[index + 1..]
   claim @size == old @size - 1
+  claim if (old self).knows_ends() { @knows_ends() }
   claim old @height - 1 <= @height <= old @height
   claim terminates
   claim never panics except ["deep recursion", too_many]
@@ -357,6 +364,10 @@ fn rebalanced<P: Ordered + Copy + Owned>(take latest_end: P?, take node: Box<Nod
   claim never panics except [too_many]
   claim result.items() == (old node).items()
   claim result.size == (old node).size()
+  claim if (old node).sides_know_ends() and is_latest_end((old node).items(), old latest_end) {
+    result.knows_ends()
+  }
+
   claim taller <= result.height <= taller + 1
   claim if (old node).height_difference() <= 1 { result.height == taller + 1 }
 
@@ -416,6 +427,27 @@ pub spec fn Tree.items(self) -> [Endpoint<P>] {
 spec fn Node.taller_side(self) -> Int { max(@left.height, @right.height) }
 
 spec fn Node.items(self) -> [Endpoint<P>] { @left.items() + [@endpoint] + @right.items() }
+
+// Whether each subtree's `latest_end` is right. That's about the points, so it can't be one of
+// Tree's own claims, for the reason at the top of clusters.stet.
+pub spec fn Tree.knows_ends(self) -> Bool {
+  is_latest_end(@items(), @latest_end) and match @root {
+    none => true
+    some(node) => node.left.knows_ends() and node.right.knows_ends()
+  }
+}
+
+spec fn Node.sides_know_ends(self) -> Bool { @left.knows_ends() and @right.knows_ends() }
+
+spec fn is_latest_end<P: Ordered + Copy + Owned>(items: [Endpoint<P>], latest_end: P?) -> Bool {
+  opaque
+
+  match latest_end {
+    none => every item in items { not item.is_start }
+    some(end) => (any item in items { item.is_start and item.span_end == end })
+      and every item in items { not item.opens_past(end) }
+  }
+}
 
 pub spec fn is_ordered<P: Ordered + Copy + Owned>(items: [Endpoint<P>]) -> Bool {
   every j in 0..items.size {
