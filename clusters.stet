@@ -370,15 +370,37 @@ pub fn SpanMap.keys_starting_in(self, window: Span<P>) -> List<K> {
 // The keys of the spans that overlap a window, in order of their starts, and then of when they were
 // added. It takes O(log n) time for each, however many spans are out of view.
 pub fn SpanMap.keys_in(self, window: Span<P>) -> List<K> {
+  claim terminates
+  claim never panics except ["deep recursion", corrupt]
+  claim before corrupt(_) { not @is_valid() }
+  claim if @is_valid() { @lists_view(window, result) }
+
   if not is_span(window.start, window.end) { return [] }
-  @keys_ending_after(@gap_before_starts(window.end), window.start)
+  @keys_ending_after(Endpoint.before_starts(window.end), window.start)
 }
 
 // The keys of the spans that are open at a point, in the same order. It takes O(log n) time for
 // each.
 pub fn SpanMap.keys_at(self, point: P) -> List<K> {
+  claim terminates
+  claim never panics except ["deep recursion", corrupt]
+  claim before corrupt(_) { not @is_valid() }
+  claim if @is_valid() {
+    every key, entry in @entries {
+      if covers(entry.span, point) { result.has(key) }
+    }
+  }
+
+  claim if @is_valid() {
+    @are_in_order(result) and every key in result { @is_open(key, point) }
+  }
+
+  claim if @is_valid() { result.size == open_at(@entries.values(), point) } by {
+    keys_count_spans(self, result, point)
+  }
+
   if not is_comparable(point) { return [] }
-  @keys_ending_after(@gap_at(point), point)
+  @keys_ending_after(Endpoint.after_starts(point), point)
 }
 
 // Where a window is busiest, or none if no span overlaps it. It takes O(log n) time.
@@ -617,10 +639,26 @@ fn SpanMap.extent_between(self, first: Int, last: Int) -> Span<P> {
   Span { start: @endpoints.get(first).point, end: @endpoints.get(last - 1).point }
 }
 
-// The keys of the spans that start before a gap and end after a point.
-fn SpanMap.keys_ending_after(self, gap: Int, point: P) -> List<K> {
+// The keys of the spans that start before a bound and end after a point.
+fn SpanMap.keys_ending_after(self, bound: Endpoint<P>, point: P) -> List<K> {
+  claim before corrupt(_) { not @is_valid() }
+  claim if @is_valid() { @are_in_order(result) }
+  claim if @is_valid() {
+    every key, entry in @entries {
+      if entry.opening() < bound and point < entry.span.end { result.has(key) }
+    }
+  }
+
+  claim if @is_valid() {
+    every key in result {
+      @entries.get(key) is some(entry) and entry.opening() < bound and point < entry.span.end
+    }
+  }
+
+  gap = @endpoints.count_before(bound)
   var serials = List<Int>()
   @endpoints.collect_ending_after(gap, point, edit serials)
+  proof if @is_valid() { late_ends_name_keys(self, bound, gap, point) }
   @keys_of(serials)
 }
 

@@ -117,3 +117,29 @@ spec fn SpanMap.is_listed_before(self, a: K, b: K) -> Bool {
     and @entries.get(b) is some(other)
     and (one.span.start, one.serial) < (other.span.start, other.serial)
 }
+
+// Whether each key comes once, in order of their starts and then of when they were added.
+spec fn SpanMap.are_in_order(self, keys: [K]) -> Bool {
+  every j in 0..keys.size {
+    every i in 0..j { keys[i] != keys[j] and @is_listed_before(keys[i], keys[j]) }
+  }
+}
+
+spec fn SpanMap.is_open(self, key: K, point: P) -> Bool {
+  @entries.get(key) is some(entry) and covers(entry.span, point)
+}
+
+spec fn is_in_view<P: Ordered + Owned>(span: Span<P>, window: Span<P>) -> Bool {
+  window.start < window.end and overlap(span, window)
+}
+
+// Whether these are just the keys in view, in order.
+spec fn SpanMap.lists_view(self, window: Span<P>, keys: [K]) -> Bool {
+  @are_in_order(keys)
+    and (every key in keys {
+      @entries.get(key) is some(entry) and is_in_view(entry.span, window)
+    })
+    and every key, entry in @entries {
+      if is_in_view(entry.span, window) { keys.has(key) }
+    }
+}

@@ -174,8 +174,13 @@ pub fn Tree.collect_starts(self, first: Int, last: Int, edit serials: List<Int>)
 // Appends the serial numbers of the spans that start before a gap and end after a point, in order.
 // It skips each subtree whose spans have all ended by then, so it takes O(log n) time for each.
 pub fn Tree.collect_ending_after(self, gap: Int, point: P, edit serials: List<Int>) {
+  claim if @knows_ends() {
+    serials == old serials + starts_ending_after(@items(), gap, point).map(item => item.serial)
+  }
+
   decreases @height
 
+  proof if @knows_ends() { late_ends_split(self, gap, point) }
   if gap <= 0 or not is_after(@latest_end, point) { return }
   node = @root else return
   middle = node.right_gap()
@@ -294,6 +299,7 @@ pub fn Tree.insert(edit self, take endpoint: Endpoint<P>) {
   claim never panics except ["deep recursion", too_many]
   decreases @height
 
+  proof if @knows_ends() { latest_end_after_insert(before, @latest_end, gap, endpoint) }
   var latest_end = @latest_end.take()
   if endpoint.ends_last(latest_end) { latest_end = endpoint.span_end }
   var node = @take_root() else {
@@ -308,6 +314,8 @@ pub fn Tree.insert(edit self, take endpoint: Endpoint<P>) {
   prove node.items() == before[..gap] + [old endpoint] + before[gap..]
   prove node.height_difference() <= 2 and old @height - 1 <= node.taller_side() <= old @height
   prove node.height_difference() <= 1 or node.taller_side() == old @height
+  prove if (old self).knows_ends() { node.sides_know_ends() }
+  prove if (old self).knows_ends() { is_latest_end(node.items(), latest_end) }
   @put_root(latest_end, node)
 }
 
@@ -323,14 +331,15 @@ pub fn Tree.remove(edit self, index: Int) -> Endpoint<P> {
   claim never panics except ["deep recursion", too_many]
   decreases @height
 
+  proof if @knows_ends() { latest_end_after_remove(before, @latest_end, index) }
   var latest_end = @latest_end.take()
   var node = @take_root() else panic("the index is less than the tree's size")
+  prove node.height_difference() <= 1 and node.taller_side() == old @height - 1
   if index == node.left.size and node.right.size == 0 {
     self = node.left.take_all()
     return take node.endpoint
   }
 
-  prove node.height_difference() <= 1 and node.taller_side() == old @height - 1
   removed = if index < node.left.size {
     node.left.remove(index)
   } else if index > node.left.size {
@@ -342,7 +351,10 @@ pub fn Tree.remove(edit self, index: Int) -> Endpoint<P> {
 
   prove node.height_difference() <= 2 and old @height - 2 <= node.taller_side() <= old @height - 1
   prove node.height_difference() <= 1 or node.taller_side() == old @height - 1
+  prove removed == before[index] and node.items() == before[..index] + before[index + 1..]
+  prove if (old self).knows_ends() { node.sides_know_ends() }
   if removed.ends_last(latest_end) { latest_end = node.latest_end() }
+  prove if (old self).knows_ends() { is_latest_end(node.items(), latest_end) }
   @put_root(latest_end, node)
   removed
 }
@@ -474,6 +486,17 @@ pub spec fn starts_between<P: Ordered + Copy + Owned>(
 
   (from, to) = (max(first, 0), min(last, items.size))
   if from < to { items[from..to].filter(item => item.is_start) } else { [] }
+}
+
+// The starts before a gap, which may be out of range, of the spans that end after a point.
+pub spec fn starts_ending_after<P: Ordered + Copy + Owned>(
+  items: [Endpoint<P>],
+  gap: Int,
+  point: P,
+) -> [Endpoint<P>] {
+  opaque
+
+  items[..min(max(gap, 0), items.size)].filter(item => item.opens_past(point))
 }
 
 pub spec fn level_at<P: Ordered + Copy + Owned>(items: [Endpoint<P>], gap: Int) -> Int {

@@ -122,6 +122,66 @@ proof fn starts_split<P: Ordered + Copy + Owned>(tree: Tree<P>, first: Int, last
   }
 }
 
+proof fn latest_end_after_insert<P: Ordered + Copy + Owned>(
+  items: [Endpoint<P>],
+  latest_end: P?,
+  gap: Int,
+  endpoint: Endpoint<P>,
+) {
+  require is_latest_end(items, latest_end), 0 <= gap <= items.size
+
+  spec more = items[..gap] + [endpoint] + items[gap..]
+  claim if endpoint.ends_last(latest_end) {
+    is_latest_end(more, endpoint.span_end)
+  } else {
+    is_latest_end(more, latest_end)
+  }
+}
+
+proof fn latest_end_after_remove<P: Ordered + Copy + Owned>(
+  items: [Endpoint<P>],
+  latest_end: P?,
+  index: Int,
+) {
+  require is_latest_end(items, latest_end), 0 <= index < items.size
+  claim items[index].ends_last(latest_end)
+    or is_latest_end(items[..index] + items[index + 1..], latest_end)
+}
+
+proof fn late_ends_of_join<P: Ordered + Copy + Owned>(
+  left: [Endpoint<P>],
+  right: [Endpoint<P>],
+  gap: Int,
+  point: P,
+) {
+  claim starts_ending_after(left + right, gap, point)
+    == starts_ending_after(left, gap, point) + starts_ending_after(right, gap - left.size, point)
+}
+
+// The same goes for the starts of the spans that end after a point.
+proof fn late_ends_split<P: Ordered + Copy + Owned>(tree: Tree<P>, gap: Int, point: P) {
+  require tree.knows_ends()
+  claim if gap <= 0 or not is_after(tree.latest_end, point) or tree.root is none {
+    starts_ending_after(tree.items(), gap, point).is_empty()
+  }
+
+  claim if tree.root is some(node) {
+    starts_ending_after(tree.items(), gap, point)
+      == starts_ending_after(node.left.items(), gap, point)
+        + (if node.right_gap() <= gap and node.endpoint.opens_past(point) {
+          [node.endpoint]
+        } else {
+          []
+        })
+        + starts_ending_after(node.right.items(), gap - node.right_gap(), point)
+  }
+
+  if tree.root is some(node) {
+    late_ends_of_join(node.left.items(), [node.endpoint], gap, point)
+    late_ends_of_join(node.left.items() + [node.endpoint], node.right.items(), gap, point)
+  }
+}
+
 spec fn power_of_two(exponent: Int) -> Int {
   claim result >= 1
   decreases max(exponent, 0)
