@@ -59,6 +59,15 @@ fn one_nest() {
   check_in_a_second("a layout at the edge of a nest", 10_000, () => {
     map.layout(span(399_998, 400_000)) == [placed(map, 0, 0, 2), placed(map, 1, 1, 2)]
   })
+
+  // Spans that were once long mustn't leave anything behind that a search would follow.
+  for i in 1..200_000 {
+    if i % 2 == 0 { _ = map.remove(i) } else { map.resize(i, i, i + 1) }
+  }
+
+  check_in_a_second("a layout where a nest used to be", 10_000, () => {
+    map.layout(span(200_000, 200_001)) == [placed(map, 0, 0, 1)]
+  })
 }
 
 // All the columns but one come free at once, from the highest down, and are then taken again.
