@@ -25,6 +25,7 @@ part proofs/endpoints
 part proofs/runs
 part proofs/chains
 part proofs/keys
+part proofs/peak
 part proofs/preview
 part proofs/removal
 
@@ -405,17 +406,36 @@ pub fn SpanMap.keys_at(self, point: P) -> List<K> {
 
 // Where a window is busiest, or none if no span overlaps it. It takes O(log n) time.
 pub fn SpanMap.peak_in(self, window: Span<P>) -> Peak<P>? {
+  claim terminates
+  claim never panics except ["deep recursion", corrupt]
+  claim before corrupt(_) { not @is_valid() }
+  claim if @is_valid() {
+    (result is not none) == any entry in @entries.values() { is_in_view(entry.span, window) }
+  }
+
+  claim if @is_valid() and result is some(found) { is_peak_of(@entries.values(), window, found) }
+
   if not is_span(window.start, window.end) { return none }
   (first, last) = (@gap_at(window.start), @gap_before_starts(window.end))
+  proof if @is_valid() { gaps_are_in_order(@endpoints.items(), window, first, last) }
   if first > last { corrupt("the endpoints are in order") }
   depth = @endpoints.peak(first, last)
+  proof if @is_valid() and depth == 0 {
+    nothing_is_in_view(@endpoints.items(), @entries.values(), window, first, last)
+  }
+
   if depth == 0 { return none }
 
   // The level can only fall after this gap, so an endpoint that follows it in the window is an end.
   gap = @endpoints.next_rise(first, depth) else corrupt("some gap has the highest level")
   start = if gap > first { @endpoints.get(gap - 1).point } else { window.start }
   end = if gap < last { @endpoints.get(gap).point } else { window.end }
-  Peak { depth, stretch: Span { start, end } }
+  peak = Peak { depth, stretch: Span { start, end } }
+  proof if @is_valid() {
+    summit_is_peak(@endpoints.items(), @entries.values(), window, first, last, gap, peak)
+  }
+
+  peak
 }
 
 // The spans that overlap a window, in the order of `keys_in`. Each gets the lowest column that

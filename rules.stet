@@ -143,3 +143,35 @@ spec fn SpanMap.lists_view(self, window: Span<P>, keys: [K]) -> Bool {
       if is_in_view(entry.span, window) { keys.has(key) }
     }
 }
+
+// Whether a stretch ends when the first of the spans that are open at its start does, or else with
+// the window.
+spec fn lasts_until_an_end<P: Ordered + Copy + Owned>(
+  entries: [Entry<P>],
+  window: Span<P>,
+  stretch: Span<P>,
+) -> Bool {
+  stretch.end <= window.end
+    and (every entry in entries {
+      if covers(entry.span, stretch.start) { stretch.end <= entry.span.end }
+    })
+    and (stretch.end == window.end or any entry in entries {
+      covers(entry.span, stretch.start) and entry.span.end == stretch.end
+    })
+}
+
+spec fn is_peak_of<P: Ordered + Copy + Owned>(
+  entries: [Entry<P>],
+  window: Span<P>,
+  peak: Peak<P>,
+) -> Bool {
+  opaque
+
+  is_depth(entries, window, peak.depth)
+    and covers(window, peak.stretch.start)
+    and open_at(entries, peak.stretch.start) == peak.depth
+    and (every point: P {
+      if window.start <= point < peak.stretch.start { open_at(entries, point) < peak.depth }
+    })
+    and lasts_until_an_end(entries, window, peak.stretch)
+}
