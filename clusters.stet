@@ -26,6 +26,7 @@ part proofs/runs
 part proofs/chains
 part proofs/keys
 part proofs/peak
+part proofs/columns
 part proofs/preview
 part proofs/removal
 
@@ -442,15 +443,32 @@ pub fn SpanMap.peak_in(self, window: Span<P>) -> Peak<P>? {
 // isn't held by an earlier one that overlaps it. Spans out of view take no column, so a span's can
 // change as the window moves. It takes O(log n) time for each.
 pub fn SpanMap.layout(self, window: Span<P>) -> List<Placement<K, P>> {
+  claim terminates
+  claim never panics except ["deep recursion", corrupt]
+  claim before corrupt(_) { not @is_valid() }
+  claim if @is_valid() { @lists_view(window, result.map(each => each.key)) }
+  claim if @is_valid() {
+    every each in result { @get(each.key) == each.span }
+  }
+
+  claim if @is_valid() {
+    every at in 0..result.size { has_lowest_column(result, at) }
+  }
+
   keys = @keys_in(window)
-  slots = assign_columns(keys.map(key => @get(key) else corrupt("each key in view has a span")))
+  spans = keys.map(key => @get(key) else corrupt("each key in view has a span"))
+  prove if @is_valid() { are_by_start(spans) }
+  slots = assign_columns(spans)
   counts = column_counts(slots)
-  List.filled_by(keys.size, at => Placement {
+  placements = List.filled_by(keys.size, at => Placement {
     key: keys[at],
     span: slots[at].span,
     column: slots[at].column,
     column_count: counts[at],
   })
+
+  proof if @is_valid() { layout_is_lowest(placements, slots) }
+  placements
 }
 
 // The clusters that would be left of a key's cluster if its span were removed, in order. The list

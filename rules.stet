@@ -175,3 +175,23 @@ spec fn is_peak_of<P: Ordered + Copy + Owned>(
     })
     and lasts_until_an_end(entries, window, peak.stretch)
 }
+
+// Whether no earlier span that overlaps this one has its column, and each lower column is held by
+// one.
+spec fn has_lowest_column<K: Owned, P: Ordered + Owned>(
+  layout: [Placement<K, P>],
+  at: Int,
+) -> Bool {
+  opaque
+
+  require 0 <= at < layout.size
+
+  Placement { span, column, .. } = layout[at]
+  column >= 0
+    and (every i in 0..at {
+      not (overlap(layout[i].span, span) and layout[i].column == column)
+    })
+    and every lower in 0..column {
+      any i in 0..at { overlap(layout[i].span, span) and layout[i].column == lower }
+    }
+}
