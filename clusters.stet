@@ -27,6 +27,7 @@ part proofs/chains
 part proofs/keys
 part proofs/peak
 part proofs/columns
+part proofs/counts
 part proofs/preview
 part proofs/removal
 
@@ -455,6 +456,8 @@ pub fn SpanMap.layout(self, window: Span<P>) -> List<Placement<K, P>> {
     every at in 0..result.size { has_lowest_column(result, at) }
   }
 
+  claim if @is_valid() { has_column_counts(@entries.values(), window, result) }
+
   keys = @keys_in(window)
   spans = keys.map(key => @get(key) else corrupt("each key in view has a span"))
   prove if @is_valid() { are_by_start(spans) }
@@ -467,7 +470,12 @@ pub fn SpanMap.layout(self, window: Span<P>) -> List<Placement<K, P>> {
     column_count: counts[at],
   })
 
-  proof if @is_valid() { layout_is_lowest(placements, slots) }
+  proof if @is_valid() {
+    layout_is_lowest(placements, slots)
+    keys_show_view(self, window, keys, slots)
+    layout_is_counted(@entries.values(), window, placements, slots, counts)
+  }
+
   placements
 }
 

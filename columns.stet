@@ -83,10 +83,18 @@ fn assign_columns<P: Ordered + Copy + Owned>(spans: [Span<P>]) -> List<Slot<P>> 
 // without the help of those that aren't, so it ends where all the slots so far have ended.
 fn column_counts<P: Ordered + Copy + Owned>(slots: [Slot<P>]) -> List<Int> {
   claim result.size == slots.size
+  claim are_widths(slots, result)
 
   first = slots.first() else return []
   var counts = List<Int>(), count = 0, latest_end = first.span.end
   for at, slot in slots {
+    invariant counts.size <= at and is_break_at(slots, counts.size)
+    invariant every i in counts.size + 1..at { not is_break_at(slots, i) }
+    invariant are_widths(slots, counts)
+    invariant if at == 0 { count == 0 } else { is_width(slots, counts.size, at, count) }
+    invariant every i in 0..at { slots[i].span.end <= latest_end }
+    invariant any i in 0..max(at, 1) { slots[i].span.end == latest_end }
+
     if latest_end <= slot.span.start {
       counts.grow_to(at, count)
       count = 0

@@ -195,3 +195,46 @@ spec fn has_lowest_column<K: Owned, P: Ordered + Owned>(
       any i in 0..at { overlap(layout[i].span, span) and layout[i].column == lower }
     }
 }
+
+spec fn clipped<P: Ordered + Copy + Owned>(span: Span<P>, window: Span<P>) -> Span<P> {
+  Span { start: max(span.start, window.start), end: min(span.end, window.end) }
+}
+
+// Whether a count is one more than the highest column of the spans in an extent.
+spec fn takes_columns<K: Owned, P: Ordered + Owned>(
+  layout: [Placement<K, P>],
+  extent: Span<P>,
+  count: Int,
+) -> Bool {
+  (every each in layout {
+    if is_within(each.span, extent) { each.column < count }
+  }) and any each in layout { is_within(each.span, extent) and each.column == count - 1 }
+}
+
+// Whether each column count in a cluster is both the number of columns that the cluster takes, and
+// its greatest depth within the window.
+spec fn counts_cluster<K: Owned, P: Ordered + Copy + Owned>(
+  entries: [Entry<P>],
+  window: Span<P>,
+  layout: [Placement<K, P>],
+  extent: Span<P>,
+) -> Bool {
+  every each in layout {
+    if is_within(each.span, extent) {
+      takes_columns(layout, extent, each.column_count)
+        and is_depth(entries, clipped(extent, window), each.column_count)
+    }
+  }
+}
+
+spec fn has_column_counts<K: Owned, P: Ordered + Copy + Owned>(
+  entries: [Entry<P>],
+  window: Span<P>,
+  layout: [Placement<K, P>],
+) -> Bool {
+  opaque
+
+  every extent: Span<P> {
+    if is_extent(entries, extent) { counts_cluster(entries, window, layout, extent) }
+  }
+}
