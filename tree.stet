@@ -180,10 +180,11 @@ pub fn Tree.collect_ending_after(self, gap: Int, point: P, edit serials: List<In
 
   decreases @height
 
-  proof if @knows_ends() { late_ends_split(self, gap, point) }
+  proof if @knows_ends() { has_no_late_ends(@items(), @latest_end, gap, point) }
   if gap <= 0 or not is_after(@latest_end, point) { return }
   node = @root else return
   middle = node.right_gap()
+  proof late_ends_split(node.left.items(), node.endpoint, node.right.items(), gap, point)
   node.left.collect_ending_after(gap, point, edit serials)
   if middle <= gap and node.endpoint.opens_past(point) { serials.push(node.endpoint.serial) }
   node.right.collect_ending_after(gap - middle, point, edit serials)

@@ -158,28 +158,34 @@ proof fn late_ends_of_join<P: Ordered + Copy + Owned>(
     == starts_ending_after(left, gap, point) + starts_ending_after(right, gap - left.size, point)
 }
 
-// The same goes for the starts of the spans that end after a point.
-proof fn late_ends_split<P: Ordered + Copy + Owned>(tree: Tree<P>, gap: Int, point: P) {
-  require tree.knows_ends()
-  claim if gap <= 0 or not is_after(tree.latest_end, point) or tree.root is none {
-    starts_ending_after(tree.items(), gap, point).is_empty()
+proof fn has_no_late_ends<P: Ordered + Copy + Owned>(
+  items: [Endpoint<P>],
+  latest_end: P?,
+  gap: Int,
+  point: P,
+) {
+  require is_latest_end(items, latest_end)
+  claim if gap <= 0 or not is_after(latest_end, point) {
+    starts_ending_after(items, gap, point).is_empty()
   }
+}
 
-  claim if tree.root is some(node) {
-    starts_ending_after(tree.items(), gap, point)
-      == starts_ending_after(node.left.items(), gap, point)
-        + (if node.right_gap() <= gap and node.endpoint.opens_past(point) {
-          [node.endpoint]
-        } else {
-          []
-        })
-        + starts_ending_after(node.right.items(), gap - node.right_gap(), point)
-  }
+// The spans that end after a point are the left side's, then the middle one if it does, and then
+// the right side's.
+proof fn late_ends_split<P: Ordered + Copy + Owned>(
+  left: [Endpoint<P>],
+  middle: Endpoint<P>,
+  right: [Endpoint<P>],
+  gap: Int,
+  point: P,
+) {
+  claim starts_ending_after(left + [middle] + right, gap, point)
+    == starts_ending_after(left, gap, point)
+      + (if left.size < gap and middle.opens_past(point) { [middle] } else { [] })
+      + starts_ending_after(right, gap - left.size - 1, point)
 
-  if tree.root is some(node) {
-    late_ends_of_join(node.left.items(), [node.endpoint], gap, point)
-    late_ends_of_join(node.left.items() + [node.endpoint], node.right.items(), gap, point)
-  }
+  late_ends_of_join(left, [middle], gap, point)
+  late_ends_of_join(left + [middle], right, gap, point)
 }
 
 spec fn power_of_two(exponent: Int) -> Int {

@@ -15,7 +15,7 @@ cd app
 stet add "$package" local/clusters
 
 cat > src/main.stet <<'END'
-import local/clusters { Cluster, Span, SpanMap }
+import local/clusters { Cluster, Placement, Span, SpanMap }
 
 type Track<P: Ordered + Copy + Owned> { map: SpanMap<Text, P> }
   claim @map.is_valid()
@@ -69,12 +69,31 @@ fn Track.names(self, window: Span<P>) -> List<Text> {
   @map.keys_starting_in(window)
 }
 
+fn Track.visible(self, window: Span<P>) -> List<Text> {
+  claim every name in result { @map.get(name) is some(span) and window.start < span.end }
+
+  if window.start == window.end { @map.keys_at(window.start) } else { @map.keys_in(window) }
+}
+
+fn Track.busiest(self, window: Span<P>) -> P? {
+  claim if result is some(point) { window.start <= point < window.end }
+
+  (try @map.peak_in(window)).stretch.start
+}
+
+fn Track.boxes(self, window: Span<P>) -> List<Placement<Text, P>> {
+  claim every each in result { @map.get(each.key) == each.span and each.column >= 0 }
+
+  @map.layout(window)
+}
+
 fn exercise<P: Ordered + Copy + Owned>(start: P, end: P) {
   var track = Track<P> { map: SpanMap.new() }
   span = Span { start, end }
   track.add("atlas", span)
   track.move("atlas", span)
   _ = (track.is_free(start), track.pieces("atlas"), track.view(span), track.names(span))
+  _ = (track.visible(span), track.busiest(span), track.boxes(span))
   track.forget("atlas")
 }
 

@@ -58,6 +58,17 @@ fn Track.counts(self, b: P, c: P, window: Span<P>) -> List<Int> {
   ]
 }
 
+fn Track.view(self, b: P, window: Span<P>) -> List<Int> {
+  claim result.size == 4
+
+  [
+    @map.keys_in(window).size,
+    @map.keys_at(b).size,
+    @map.peak_in(window)?.depth else 0,
+    @map.layout(window).count(each => each.column == 0),
+  ]
+}
+
 fn Track.split(edit self, window: Span<P>) -> Text {
   claim @edits == old @edits + 1
 
@@ -72,7 +83,8 @@ fn report<P: Ordered + Copy + Owned>(a: P, b: P, c: P, d: P) {
   track.lay_out(a, b, c, d)
   window = track.map.get("bridge") else panic("it was added")
   counts = track.counts(b, c, window)
-  Console.print("{counts} {track.split(window)}")
+  view = track.view(b, window)
+  Console.print("{counts} {view} {track.split(window)}")
 }
 
 fn version(major: Int, minor: Int) -> Version { Version { major, minor } }
@@ -102,4 +114,4 @@ stet prove --thorough
 # A release proves more: every claim that a `must` line in the package rests on.
 stet release
 out/main > printed
-for _ in 1 2 3 4 5 6 7 8; do echo "[3, 2, 3, 2, 1, 2] 2 left right"; done | diff - printed
+for _ in 1 2 3 4 5 6 7 8; do echo "[3, 2, 3, 2, 1, 2] [3, 1, 2, 2] 2 left right"; done | diff - printed
