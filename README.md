@@ -1,7 +1,8 @@
 # clusters
 A keyed collection of spans, for calendars, log viewers and sequence browsers. Spans that overlap,
 directly or through others, form a *cluster*. As you add, resize and remove spans, you can ask for
-any cluster's extent and deepest pile-up, and see how removing a span would split it.
+any cluster's extent and deepest pile-up, and see how removing a span would split it. You can also
+ask what's in view in a window, where it's busiest, and which column to draw each span in.
 
 Add it to a Stet project with `stet add PATH/TO/THIS/FOLDER local/clusters`.
 
@@ -32,6 +33,54 @@ would leave 1100 to 1200
 ```
 demo/main.stet is a longer example, which `stet run demo/main.stet` builds and runs.
 
+## Drawing a view
+A span is *in view* when it overlaps the window, and not when it only touches it. `layout` gives each
+span in view its column, and the number of columns to divide the width by.
+
+```stet
+import local/clusters { Span, SpanMap }
+
+fn main() {
+  var day = SpanMap<Text, Int>.new()
+  day.add("workshop", 8, 12)
+  day.add("standup", 9, 10)
+  day.add("review", 10, 12)
+  day.add("lunch", 12, 14)
+
+  window = Span { start: 9, end: 13 }
+  placements = day.layout(window)
+  for hour in window.start..window.end {
+    var row = ""
+    open = placements.filter(each => each.span.start <= hour < each.span.end)
+    for each in open.sorted_by(each => each.column) {
+      width = 24 / each.column_count
+      row = row.pad_end(each.column * width) + "[{each.key.pad_end(width - 2)}]"
+    }
+
+    Console.print("{hour.zero_pad(2)}:00 {row}")
+  }
+
+  if day.peak_in(window) is some(peak) {
+    Console.print("{peak.depth} at once from {peak.stretch.start} to {peak.stretch.end}")
+  }
+}
+```
+```text
+09:00 [workshop  ][standup   ]
+10:00 [workshop  ][review    ]
+11:00 [workshop  ][review    ]
+12:00 [lunch                 ]
+2 at once from 9 to 10
+```
+
+Columns are numbered from 0. Taken in order, each span gets the lowest column that isn't held by an
+earlier span in view that overlaps it, so spans that merely touch may share one. `column_count` is the
+number of columns that the span's cluster takes in this layout.
+
+Spans out of view take no column, so a span's column can change as the window moves. For columns that
+don't depend on scrolling, lay out the `extent` of each cluster that `clusters_in(window)` gives. That
+takes time for all of the cluster's spans.
+
 ## Calls
 In a `SpanMap<K, P>`, a key is anything that can be copied and be a Map's key. A point is anything
 that can be copied and has `<`, such as an Int, a float, a Moment, a Text or a
@@ -50,12 +99,20 @@ is its number of spans.
 | `preview_removal(key)` | The clusters that removing the span would leave of its own, in order. The list is empty if the span is alone, and the result is none for an unknown key. |
 | `clusters()`, `clusters_in(window)` | All the clusters, or those that overlap a Span, in order. |
 | `keys_starting_in(window)` | The keys of the spans that start in a Span, by their starts. For a cluster's extent, those are its members. A previewed span is still in the map, so it's listed too. |
+| `keys_in(window)` | The keys in view, by their starts and then in the order that they were added. |
+| `keys_at(point)` | The keys that are open there, in that same order. |
+| `peak_in(window)` | A `Peak`, or none if nothing is in view. Its `depth` is the most spans open at one point of the window. Its `stretch` runs from the earliest such point until one of those spans ends, even if another starts just then, or until the window ends. |
+| `layout(window)` | A `Placement` for each of `keys_in`, with its `key`, its whole `span`, its `column` and its `column_count`. |
 
 The endpoints are kept in a balanced tree that knows how many spans are open between them, so a
 call takes O(log n) time however large the cluster is. One that returns a list takes that for each
 cluster in it. `keys_starting_in` takes O(1) for each member of a cluster, and up to O(log n) for
 each key in a window where far more spans end than start. With a million spans at random
 (test/large.stet), a change or a lookup took 2 to 8 microseconds, and the whole run about 400 MB.
+
+`peak_in` takes O(log n) however much is in view. `keys_in`, `keys_at` and `layout` take at most that
+for each span that they give, and for an empty answer. Laying out 4 spans of a million took under a
+microsecond, and 200,000 that were all open at once took 30 ms (test/large_views.stet).
 
 For `add` and `remove`, O(log n) is the average. When the number of spans has doubled, or fallen to a
 quarter, one call resizes the hash maps that hold the keys. At a million spans that took 25 ms.
@@ -69,6 +126,13 @@ quarter, one call resizes the hash maps that hold the keys. At a million spans t
 - `clusters` and `clusters_in` give just the clusters that they should, in order, and
   `keys_starting_in` gives just the keys that it should, each once, by their starts and then in the
   order that they were added.
+- `keys_in` and `keys_at` give just the keys in view or open there, each once and in that order, and
+  `keys_at` gives as many as the depth.
+- There's a peak just when something is in view, and its depth and stretch are as the table says.
+- A layout has just the keys in view, in order, with their whole spans. Spans that overlap never share
+  a column, and each has the lowest that the earlier ones leave it.
+- A column count is one more than its cluster's highest column, and is exactly that cluster's greatest
+  depth within the window.
 - A change does what it says to its own span and to `size()`, and leaves the other spans alone. It's
   refused just when the table says, with that failure, and then changes nothing.
 - The map holds a key and two endpoints for each span that's in it, and none for a removed one.
@@ -110,7 +174,8 @@ A search may panic on a map that isn't valid, so a claim that makes one itself m
   record points are compared with a plain list that follows chains one overlap at a time.
 - The costs above. test/costs.stet fails if a call with a short answer gets 40 times slower in a map
   that's 512 times larger. The cost of each item in a long list is only measured, by
-  test/large.stet, which also compares a million spans with a sweep.
+  test/large.stet, which also compares a million spans with a sweep. test/large_views.stet fails if
+  a layout of 200,000 spans, or 10,000 small views of a huge cluster, take over a second.
 - That a map's memory follows the number of spans that it has now (tests/memory.tests).
 - That a program with those types of points and claims of its own can be proved and released
   (test/importer.sh and slow/importer.sh), and that one can rely on the package's claims
