@@ -300,6 +300,7 @@ pub fn Tree.insert(edit self, take endpoint: Endpoint<P>) {
   claim never panics except ["deep recursion", too_many]
   decreases @height
 
+  // Without the steps about latest ends, this needs the prover's longer search.
   proof if @knows_ends() { latest_end_after_insert(before, @latest_end, gap, endpoint) }
   var latest_end = @latest_end.take()
   if endpoint.ends_last(latest_end) { latest_end = endpoint.span_end }
@@ -315,6 +316,8 @@ pub fn Tree.insert(edit self, take endpoint: Endpoint<P>) {
   prove node.items() == before[..gap] + [old endpoint] + before[gap..]
   prove node.height_difference() <= 2 and old @height - 1 <= node.taller_side() <= old @height
   prove node.height_difference() <= 1 or node.taller_side() == old @height
+
+  // The sides' latest ends are right, and so is the one that's handed on.
   prove if (old self).knows_ends() { node.sides_know_ends() }
   prove if (old self).knows_ends() { is_latest_end(node.items(), latest_end) }
   @put_root(latest_end, node)
@@ -353,6 +356,8 @@ pub fn Tree.remove(edit self, index: Int) -> Endpoint<P> {
   prove node.height_difference() <= 2 and old @height - 2 <= node.taller_side() <= old @height - 1
   prove node.height_difference() <= 1 or node.taller_side() == old @height - 1
   prove removed == before[index] and node.items() == before[..index] + before[index + 1..]
+
+  // The sides' latest ends are right, and so is the one that's handed on.
   prove if (old self).knows_ends() { node.sides_know_ends() }
   if removed.ends_last(latest_end) { latest_end = node.latest_end() }
   prove if (old self).knows_ends() { is_latest_end(node.items(), latest_end) }

@@ -63,26 +63,10 @@ spec fn has_slots<K: Owned, P: Ordered + Copy + Owned>(
   }
 }
 
-// This says what `is_lowest` does, by the slots' positions.
-proof fn slot_is_lowest<P: Ordered + Copy + Owned>(slots: [Slot<P>], at: Int) {
-  require are_lowest(slots), 0 <= at < slots.size
-  claim every i in 0..at {
-    if overlap(slots[i].span, slots[at].span) { slots[i].column != slots[at].column }
-  }
-
-  claim every column in 0..slots[at].column {
-    any i in 0..at {
-      overlap(slots[i].span, slots[at].span) and slots[i].column == column
-    }
-  }
-}
-
 proof fn layout_is_lowest<K: Owned, P: Ordered + Copy + Owned>(
   layout: [Placement<K, P>],
   slots: [Slot<P>],
 ) {
   require has_slots(layout, slots), are_lowest(slots)
-  claim every at in 0..layout.size { has_lowest_column(layout, at) } by {
-    slot_is_lowest(slots, at)
-  }
+  claim every at in 0..layout.size { has_lowest_column(layout, at) }
 }

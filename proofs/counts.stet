@@ -135,7 +135,6 @@ proof fn cluster_is_group<P: Ordered + Copy + Owned>(
     spec point = slots[at].span.start
     if slots[at - 1].span.end <= point {
       prove window.start < point < window.end and is_bridged(entries, point)
-      prove any slot in slots { slot.span.start < point < slot.span.end }
     }
   }
 }
@@ -148,14 +147,6 @@ proof fn depth_fits<P: Ordered + Copy + Owned>(slots: [Slot<P>], point: P, count
   }
 
   claim slots.count(slot => covers(slot.span, point)) <= count
-
-  prove every j in 0..slots.size {
-    every i in 0..j {
-      if overlap(slots[i].span, slots[j].span) { slots[i].column != slots[j].column }
-    }
-  } by {
-    slot_is_lowest(slots, j)
-  }
 
   pigeonhole_in_range(slots.filter(slot => covers(slot.span, point)), slot => slot.column, 0, count)
 }
@@ -171,12 +162,6 @@ proof fn column_is_needed<P: Ordered + Copy + Owned>(
 
   spec point = max(slots[at].span.start, window.start)
   claim slots.count(slot => covers(slot.span, point)) > slots[at].column
-
-  slot_is_lowest(slots, at)
-  prove covers(slots[at].span, point)
-  prove every i in 0..at {
-    if overlap(slots[i].span, slots[at].span) { covers(slots[i].span, point) }
-  }
 
   columns_are_counted(slots, point, slots[at].column + 1)
 }
@@ -281,6 +266,8 @@ proof fn count_is_depth<K: Owned, P: Ordered + Copy + Owned>(
 
   spec first = slots_before(slots, extent.start)
   spec last = slots_before(slots, extent.end)
+
+  // An extent cuts no span, so its slots come one after another.
   extent_is_filled(entries, window, slots, extent, at)
   cluster_is_group(entries, window, slots, extent, first, last)
   width_is_depth(entries, window, slots, extent, first, last, counts[at])

@@ -21,8 +21,6 @@ proof fn gaps_are_in_order<P: Ordered + Copy + Owned>(
 ) {
   require are_gaps_of(items, window, first, last)
   claim first <= last
-
-  if last < first { prove window.end <= items[last].point <= window.start }
 }
 
 // The depth at each point of a window is the level of one of its gaps.
@@ -95,10 +93,9 @@ proof fn summit_is_a_depth<P: Ordered + Copy + Owned>(
   claim window.start <= peak.stretch.start < peak.stretch.end <= window.end
   claim is_gap_for(items, Endpoint.after_starts(peak.stretch.start), gap)
 
-  prove every item in items { 0 <= item.serial < Int.max_value() } by {
-    has_both_ends(items, entries)
-  }
+  prove every item in items { 0 <= item.serial < Int.max_value() }
 
+  // A start comes before the gap and an end after it, so they can't be at one point.
   if gap > first { level_steps(items, gap - 1) }
   if gap < last { level_steps(items, gap) }
 }

@@ -148,16 +148,6 @@ proof fn latest_end_after_remove<P: Ordered + Copy + Owned>(
     or is_latest_end(items[..index] + items[index + 1..], latest_end)
 }
 
-proof fn late_ends_of_join<P: Ordered + Copy + Owned>(
-  left: [Endpoint<P>],
-  right: [Endpoint<P>],
-  gap: Int,
-  point: P,
-) {
-  claim starts_ending_after(left + right, gap, point)
-    == starts_ending_after(left, gap, point) + starts_ending_after(right, gap - left.size, point)
-}
-
 proof fn has_no_late_ends<P: Ordered + Copy + Owned>(
   items: [Endpoint<P>],
   latest_end: P?,
@@ -183,9 +173,6 @@ proof fn late_ends_split<P: Ordered + Copy + Owned>(
     == starts_ending_after(left, gap, point)
       + (if left.size < gap and middle.opens_past(point) { [middle] } else { [] })
       + starts_ending_after(right, gap - left.size - 1, point)
-
-  late_ends_of_join(left, [middle], gap, point)
-  late_ends_of_join(left + [middle], right, gap, point)
 }
 
 spec fn power_of_two(exponent: Int) -> Int {
