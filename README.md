@@ -108,7 +108,7 @@ The endpoints are kept in a balanced tree that knows how many spans are open bet
 call takes O(log n) time however large the cluster is. One that returns a list takes that for each
 cluster in it. `keys_starting_in` takes O(1) for each member of a cluster, and up to O(log n) for
 each key in a window where far more spans end than start. With a million spans at random
-(test/large.stet), a change or a lookup took 2 to 8 microseconds, and the whole run about 400 MB.
+(test/large.stet), a change or a lookup took 2 to 8 microseconds, and the whole run about 460 MB.
 
 `peak_in` takes O(log n) however much is in view. `keys_in`, `keys_at` and `layout` take at most that
 for each span that they give, and for an empty answer. Laying out 4 spans of a million took under a
