@@ -302,9 +302,9 @@ pub fn Tree.insert(edit self, take endpoint: Endpoint<P>) {
 
   // Without the steps about latest ends, this needs the prover's longer search.
   proof if @knows_ends() { latest_end_after_insert(before, @latest_end, gap, endpoint) }
-  var latest_end = @latest_end.take()
+  var (root, latest_end) = @take_apart()
   if endpoint.ends_last(latest_end) { latest_end = endpoint.span_end }
-  var node = @take_root() else {
+  var node = (take root) else {
     self = Tree.of(latest_end, Box.of(Node { left: Tree.empty(), endpoint, right: Tree.empty() }))
     return
   }
@@ -336,8 +336,8 @@ pub fn Tree.remove(edit self, index: Int) -> Endpoint<P> {
   decreases @height
 
   proof if @knows_ends() { latest_end_after_remove(before, @latest_end, index) }
-  var latest_end = @latest_end.take()
-  var node = @take_root() else panic("the index is less than the tree's size")
+  var (root, latest_end) = @take_apart()
+  var node = (take root) else panic("the index is less than the tree's size")
   prove node.height_difference() <= 1 and node.taller_side() == old @height - 1
   if index == node.left.size and node.right.size == 0 {
     self = node.left.take_all()
@@ -368,6 +368,13 @@ pub fn Tree.remove(edit self, index: Int) -> Endpoint<P> {
 inline fn Tree.take_all(edit self) -> Tree<P> { replace(edit self, Tree.empty()) }
 
 inline fn Tree.take_root(edit self) -> Box<Node<P>>? { @take_all().root }
+
+// Takes the root and the latest end together. If a change edited a Tree's field in place, each user
+// with a claim would have to prove that change again for their own points.
+inline fn Tree.take_apart(edit self) -> (Box<Node<P>>?, P?) {
+  Tree { root, latest_end, .. } = @take_all()
+  (root, latest_end)
+}
 
 // Puts back the root that was taken, once one of its sides has gained or lost an endpoint.
 inline fn Tree.put_root(edit self, take latest_end: P?, take node: Box<Node<P>>) {
