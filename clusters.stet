@@ -19,6 +19,7 @@
 pub module
 
 part columns
+part choosing
 part rules
 part laws
 part proofs/endpoints
@@ -477,6 +478,19 @@ pub fn SpanMap.layout(self, window: Span<P>) -> List<Placement<K, P>> {
   }
 
   placements
+}
+
+// A layout in which the chosen key's span has column 0. In order, each other span gets the lowest
+// column that this one and the earlier ones leave it. If that would widen the cluster, the cluster
+// has its ordinary layout instead, with column 0 and the chosen span's column swapped. If no chosen
+// span is in view, this is just `layout`. It takes O(log n) time for each span.
+pub fn SpanMap.layout_choosing(self, window: Span<P>, chosen: K?) -> List<Placement<K, P>> {
+  ordinary = @layout(window)
+  at = ordinary.find_where(each => each.key == chosen) else return ordinary
+  wanted = make_room(ordinary, at)
+  if wanted.all(each => each.column < each.column_count) { return wanted }
+  cluster = @cluster_of(ordinary[at].key) else corrupt("each key in view has a span")
+  swap_with_first(ordinary, cluster.extent, ordinary[at].column)
 }
 
 // The clusters that would be left of a key's cluster if its span were removed, in order. The list

@@ -135,7 +135,7 @@ fn expect_no_place<P: Ordered + Copy + Owned>(low: P, nan: P, high: P) {
     window = Span { start, end }
     expect map.clusters_in(window).is_empty() and map.keys_starting_in(window).is_empty()
     expect map.keys_in(window).is_empty() and map.peak_in(window) is none
-    expect map.layout(window).is_empty()
+    expect map.layout(window).is_empty() and map.layout_choosing(window, 0).is_empty()
   }
 
   expect map.depth_at(nan) == 0 and map.cluster_at(nan) is none and map.keys_at(nan).is_empty()

@@ -77,10 +77,11 @@ fn peak_in(items: [Item], window: Span<Int>) -> Peak<Int>? {
   peak
 }
 
-fn layout(items: [Item], window: Span<Int>) -> List<Placement<Int, Int>> {
+// The chosen span takes the lowest column first, and then the others do, in order.
+fn layout(items: [Item], window: Span<Int>, chosen: Int? = none) -> List<Placement<Int, Int>> {
   in_view = items_in(items, window).sorted_by(item => item.start)
   var columns = Map<Int, Int>()
-  for item in in_view {
+  for item in in_view.sorted_by(item => item.key != chosen) {
     var column = 0
     while in_view.any(other => overlap(item, other) and columns.get(other.key) == column) {
       column += 1
@@ -95,6 +96,25 @@ fn layout(items: [Item], window: Span<Int>) -> List<Placement<Int, Int>> {
     column: columns.get(item.key) else panic("it's in view"),
     column_count: Set.of(connected(items, item).filter_map(other => columns.get(other.key))).size,
   })
+}
+
+fn layout_choosing(items: [Item], window: Span<Int>, chosen: Int) -> List<Placement<Int, Int>> {
+  var placements = layout(items, window)
+  at = placements.find_where(each => each.key == chosen) else return placements
+  members =
+    connected(items, items.first_where(item => item.key == chosen) else panic("it's in view"))
+  lowest = layout(items, window, chosen)
+  if lowest[at].column_count == peak_in(members, window)?.depth { return lowest }
+
+  // A cluster takes exactly as many columns as it's deep, so two of the ordinary ones are swapped.
+  swapped = Map.of_pairs([(0, placements[at].column), (placements[at].column, 0)])
+  for edit each in placements {
+    if members.any(item => item.key == each.key) {
+      each.column = swapped.get(each.column) else each.column
+    }
+  }
+
+  placements
 }
 
 // The model's points are small Ints. A scale gives the map a point of another type for each, in the
@@ -219,6 +239,10 @@ fn Pair.expect_same_answers(self) {
       @expect_same_view(Span { start, end })
     }
   }
+
+  for (start, end) in [(-1, last_point), (1, 4), (5, 15), (9, 10)] {
+    @expect_same_choices(Span { start, end })
+  }
 }
 
 fn Pair.expect_same_view(self, window: Span<Int>) {
@@ -226,6 +250,14 @@ fn Pair.expect_same_view(self, window: Span<Int>) {
   expect map.keys_in(scale.span(window)) == keys_by_start(items_in(items, window))
   expect map.peak_in(scale.span(window)) == peak_in(items, window).map(peak => scale.peak(peak))
   expect map.layout(scale.span(window)) == layout(items, window).map(each => scale.placement(each))
+}
+
+fn Pair.expect_same_choices(self, window: Span<Int>) {
+  Pair { scale, map, items } = self
+  for key in 0..key_count {
+    expect map.layout_choosing(scale.span(window), key)
+      == layout_choosing(items, window, key).map(each => scale.placement(each))
+  }
 }
 
 fn expect_agreement<P: Ordered + Copy + Owned>(take scale: Scale<P>, steps: [Step]) {
@@ -274,6 +306,32 @@ test "a map agrees with the model on every four spans over five points" {
 
     pair.expect_same_answers()
   }
+}
+
+// Few of the steps above leave a chain that's long and shallow enough for a choice to widen it.
+fn expect_same_choices_in_chains<P: Ordered + Copy + Owned>(scale: Scale<P>) {
+  var rng = random.new(5), widened = 0
+  for _ in 0..300 {
+    var pair = Pair.new(scale)
+    for key in 0..key_count {
+      start = rng.below(last_point - 4)
+      pair.add(Item { key, start, end: start + 2 + rng.below(4) })
+    }
+
+    window = Span { start: rng.below(8), end: last_point - rng.below(8) }
+    pair.expect_same_choices(window)
+    widened += pair.items.count(item => {
+      layout(pair.items, window, item.key) != layout_choosing(pair.items, window, item.key)
+    })
+  }
+
+  expect widened >= 50
+}
+
+test "a map agrees with the model on every choice in chains, some of which it would widen" {
+  expect_same_choices_in_chains(ints())
+  expect_same_choices_in_chains(floats())
+  expect_same_choices_in_chains(loci())
 }
 
 // These have both zeros, neighbors that differ by one bit, and the extremes. Only a window reaches

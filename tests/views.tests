@@ -1,4 +1,4 @@
-import clusters { Peak, Span, SpanMap }
+import clusters { Peak, Placement, Span, SpanMap }
 
 fn seven_spans() -> SpanMap<Text, Int> {
   var map = SpanMap<Text, Int>.new()
@@ -15,9 +15,16 @@ fn seven_spans() -> SpanMap<Text, Int> {
 fn span(start: Int, end: Int) -> Span<Int> { Span { start, end } }
 
 // Writes a layout with each key's column and column count, as in "C 2/3".
-fn laid_out(map: SpanMap<Text, Int>, start: Int, end: Int) -> Text {
-  placements = map.layout(span(start, end))
+fn written(placements: [Placement<Text, Int>]) -> Text {
   placements.map(each => "{each.key} {each.column}/{each.column_count}").join(", ")
+}
+
+fn laid_out(map: SpanMap<Text, Int>, start: Int, end: Int) -> Text {
+  written(map.layout(span(start, end)))
+}
+
+fn choosing(map: SpanMap<Text, Int>, key: Text?, start: Int, end: Int) -> Text {
+  written(map.layout_choosing(span(start, end), key))
 }
 
 test "the spans that overlap a window are in view, and not those that only touch it" {
@@ -83,4 +90,58 @@ test "a resize keeps a key's place among equal starts, and adding it again doesn
   _ = map.remove("F")
   map.add("F", 13, 18)
   expect laid_out(map, 15, 16) == "G 0/2, F 1/2"
+}
+
+test "a chosen span gets column 0, and only its own cluster makes room" {
+  expect choosing(seven_spans(), "C", 0, 20) == "A 1/3, B 2/3, C 0/3, D 2/3, E 0/1, F 0/2, G 1/2"
+  expect choosing(seven_spans(), "G", 0, 20) == "A 0/3, B 1/3, C 2/3, D 1/3, E 0/1, F 1/2, G 0/2"
+}
+
+test "a chosen span holds still until it scrolls out of view" {
+  map = seven_spans()
+  expect choosing(map, "D", 0, 5) == "A 1/3, B 0/3, C 2/3, D 0/3"
+  expect choosing(map, "D", 5, 11) == "A 1/3, C 2/3, D 0/3, E 0/1"
+  expect choosing(map, "D", 7, 10) == "A 1/2, D 0/2"
+  expect choosing(map, "D", 8, 12) == "A 0/1, E 0/1"
+}
+
+test "choosing a span that's in column 0 anyway, or none that exists, changes nothing" {
+  var map = seven_spans()
+  ordinary = "A 0/3, B 1/3, C 2/3, D 1/3, E 0/1, F 0/2, G 1/2"
+  expect choosing(map, each("A", "E", "Z"), 0, 20) == ordinary
+  expect choosing(map, "C", 0, 20) != ordinary
+  expect choosing(map, none, 0, 20) == ordinary and laid_out(map, 0, 20) == ordinary
+  _ = map.remove("C")
+  expect choosing(map, "C", 0, 20) == "A 0/2, B 1/2, D 1/2, E 0/1, F 0/2, G 1/2"
+}
+
+test "a window that's empty, backward or has a NaN shows no chosen span" {
+  expect seven_spans().layout_choosing(each(span(5, 5), span(9, 1)), "A").is_empty()
+  var floats = SpanMap<Text, F64>.new()
+  floats.add("A", 0.0, 10.0)
+  expect floats.layout_choosing(Span { start: 0.0, end: 0.0 / 0.0 }, "A").is_empty()
+}
+
+fn map_of(spans: [(Text, Int, Int)]) -> SpanMap<Text, Int> {
+  var map = SpanMap<Text, Int>.new()
+  for (key, start, end) in spans { map.add(key, start, end) }
+  map
+}
+
+test "the spans around a chosen one each get the lowest column that's left" {
+  map = map_of([("P", 0, 3), ("Q", 1, 4), ("R", 2, 8), ("S", 6, 9), ("T", 7, 10)])
+  expect choosing(map, "T", 0, 10) == "P 0/3, Q 1/3, R 2/3, S 1/3, T 0/3"
+  expect choosing(map, "R", 0, 10) == "P 1/3, Q 2/3, R 0/3, S 1/3, T 2/3"
+}
+
+// The lowest columns would be W 0, X 1, Y 2 and Z 0, though no three of them are ever open at once.
+test "two columns are swapped where the lowest ones would widen a chosen span's cluster" {
+  var map = map_of([("W", 0, 2), ("X", 1, 4), ("Y", 3, 6), ("Z", 5, 7)])
+  expect choosing(map, "Z", 0, 7) == "W 1/2, X 0/2, Y 1/2, Z 0/2"
+
+  // Neither a deeper cluster nor a depth that's out of view gives it more room.
+  for key in ["a", "b", "c"] { map.add(key, 7, 9) }
+  for key in ["d", "e"] { map.add(key, 0, 1) }
+  expect choosing(map, "Z", 1, 9) == "W 1/2, X 0/2, Y 1/2, Z 0/2, a 0/3, b 1/3, c 2/3"
+  expect choosing(map, "Z", 0, 7) == "W 0/3, d 1/3, e 2/3, X 1/3, Y 2/3, Z 0/3"
 }
