@@ -49,6 +49,7 @@ type Call =
   | keys_in_view
   | keys_at
   | layout
+  | layout_choosing
   | peak_in_a_long_window
 
 // Makes a call near span number i, whose answer is short. It returns a number from that answer, so
@@ -82,6 +83,7 @@ fn Call.make(self, edit map: SpanMap<Int, Int>, shape: Shape, i: Int) -> Int {
     :keys_in_view => map.keys_in(quiet).size
     :keys_at => map.keys_at(quiet.start).size
     :layout => map.layout(quiet).size
+    :layout_choosing => map.layout_choosing(quiet, map.keys_in(quiet).last()).size
     :peak_in_a_long_window => map.peak_in(Span { start: i, end: 4 * count - i })?.depth else 0
   }
 }

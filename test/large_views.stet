@@ -40,6 +40,16 @@ fn reads_under_a_gene() {
     map.layout(span(1_000_000, 1_000_004)) == expected
   })
 
+  chosen = [
+    placed(map, gene, 1, 3),
+    placed(map, 499_999, 2, 3),
+    placed(map, 500_000, 0, 3),
+    placed(map, 500_001, 2, 3),
+  ]
+  check_in_a_second("a small layout of a million reads, with one chosen", 10_000, () => {
+    map.layout_choosing(span(1_000_000, 1_000_004), 500_000) == chosen
+  })
+
   check_in_a_second("the peak of a million reads", 10_000, () => {
     map.peak_in(span(0, 2_000_000)) == Peak { depth: 3, stretch: span(2, 3) }
   })
@@ -54,6 +64,11 @@ fn one_nest() {
   expected = List.filled_by(200_000, i => placed(map, i, i, 200_000))
   check_in_a_second("a layout of 200,000 columns", 1, () => {
     map.layout(span(200_000, 200_001)) == expected
+  })
+
+  shifted = List.filled_by(200_000, i => placed(map, i, (i + 1) % 200_000, 200_000))
+  check_in_a_second("a layout of 200,000 columns, with the last chosen", 1, () => {
+    map.layout_choosing(span(200_000, 200_001), 199_999) == shifted
   })
 
   check_in_a_second("a layout at the edge of a nest", 10_000, () => {
@@ -83,8 +98,19 @@ fn two_crowds() {
   })
 }
 
+// With the last link chosen, the lowest columns would put the one before it in a third.
+fn one_chain() {
+  var map = SpanMap<Int, Int>.new()
+  for i in 0..200_000 { map.add(i, 2 * i, 2 * i + 3) }
+  expected = List.filled_by(200_000, i => placed(map, i, 1 - i % 2, 2))
+  check_in_a_second("a layout that swaps the columns of 200,000 spans", 1, () => {
+    map.layout_choosing(span(0, 400_000), 199_999) == expected
+  })
+}
+
 fn main() {
   reads_under_a_gene()
   one_nest()
   two_crowds()
+  one_chain()
 }
