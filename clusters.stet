@@ -29,6 +29,7 @@ part proofs/keys
 part proofs/peak
 part proofs/columns
 part proofs/counts
+part proofs/choosing
 part proofs/preview
 part proofs/removal
 
@@ -485,12 +486,36 @@ pub fn SpanMap.layout(self, window: Span<P>) -> List<Placement<K, P>> {
 // has its ordinary layout instead, with column 0 and the chosen span's column swapped. If no chosen
 // span is in view, this is just `layout`. It takes O(log n) time for each span.
 pub fn SpanMap.layout_choosing(self, window: Span<P>, chosen: K?) -> List<Placement<K, P>> {
+  claim terminates
+  claim never panics except ["deep recursion", corrupt]
+  claim before corrupt(_) { not @is_valid() }
+  claim if @is_valid() and @layout(window) returns plain { is_rearranged(plain, result) }
+  claim if @is_valid() { are_apart(result) }
+  claim if @is_valid() {
+    every each in result { each.key != chosen or each.column == 0 }
+  }
+
+  claim if @is_valid() and @layout(window) returns plain {
+    (any each in plain { each.key == chosen }) or identical(result, plain)
+  }
+
+  claim if @is_valid()
+      and chosen is some(key)
+      and @cluster_of(key) returns some(its)
+      and @layout(window) returns plain {
+    every i in 0..plain.size {
+      if plain[i].key == key { follows_choice(plain, i, its.extent, result) }
+    }
+  }
+
   ordinary = @layout(window)
+  proof if @is_valid() { lowest_keeps_apart(ordinary) }
   at = ordinary.find_where(each => each.key == chosen) else return ordinary
-  wanted = make_room(ordinary, at)
-  if wanted.all(each => each.column < each.column_count) { return wanted }
   cluster = @cluster_of(ordinary[at].key) else corrupt("each key in view has a span")
-  swap_with_first(ordinary, cluster.extent, ordinary[at].column)
+  proof if @is_valid() { view_is_uncut(self, window, ordinary, cluster) }
+  placements = put_first(ordinary, at, cluster.extent)
+  proof if @is_valid() { choice_is_first(ordinary, at, cluster.extent, placements) }
+  placements
 }
 
 // The clusters that would be left of a key's cluster if its span were removed, in order. The list

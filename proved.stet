@@ -33,6 +33,7 @@ fn use_everything<K: Key + Copy + Owned, P: Ordered + Copy + Owned>(
   _ = (map.depth_at(span.start), map.cluster_at(span.start), map.cluster_of(key))
   _ = (map.clusters(), map.clusters_in(span), map.keys_starting_in(span), map.preview_removal(key))
   _ = (map.keys_in(span), map.keys_at(span.start), map.peak_in(span), map.layout(span))
+  _ = map.layout_choosing(span, key)
 
   // Nothing here needs these laws, but citing them is what has them proved for K and P.
   proof {

@@ -238,3 +238,103 @@ spec fn has_column_counts<K: Owned, P: Ordered + Copy + Owned>(
     if is_extent(entries, extent) { counts_cluster(entries, window, layout, extent) }
   }
 }
+
+// Whether two layouts have the same keys, spans and column counts, in the same order.
+spec fn is_rearranged<K: Owned, P: Ordered + Owned>(
+  ordinary: [Placement<K, P>],
+  layout: [Placement<K, P>],
+) -> Bool {
+  layout.size == ordinary.size and every at in 0..layout.size {
+    identical(layout[at].key, ordinary[at].key)
+      and identical(layout[at].span, ordinary[at].span)
+      and layout[at].column_count == ordinary[at].column_count
+  }
+}
+
+// Whether each span has a column, which it shares with none that it overlaps.
+spec fn are_apart<K: Owned, P: Ordered + Owned>(layout: [Placement<K, P>]) -> Bool {
+  every j in 0..layout.size {
+    layout[j].column >= 0 and every i in 0..j {
+      if overlap(layout[i].span, layout[j].span) { layout[i].column != layout[j].column }
+    }
+  }
+}
+
+// Whether a span can't have a column, since it overlaps an earlier one there, or the chosen one.
+spec fn is_taken<K: Owned, P: Ordered + Owned>(
+  earlier: [Placement<K, P>],
+  chosen: Span<P>,
+  span: Span<P>,
+  column: Int,
+) -> Bool {
+  (column == 0 and overlap(chosen, span))
+    or any each in earlier { overlap(each.span, span) and each.column == column }
+}
+
+spec fn is_lowest_left<K: Owned, P: Ordered + Owned>(
+  earlier: [Placement<K, P>],
+  chosen: Span<P>,
+  placement: Placement<K, P>,
+) -> Bool {
+  opaque
+
+  Placement { span, column, .. } = placement
+  column >= 0
+    and not is_taken(earlier, chosen, span, column)
+    and every lower in 0..column { is_taken(earlier, chosen, span, lower) }
+}
+
+// Whether the chosen span has column 0, and each other the lowest that this one and the earlier
+// ones leave it. That settles every column.
+spec fn makes_room<K: Owned, P: Ordered + Owned>(layout: [Placement<K, P>], chosen: Int) -> Bool {
+  0 <= chosen < layout.size and layout[chosen].column == 0 and every at in 0..layout.size {
+    at == chosen or is_lowest_left(layout[..at], layout[chosen].span, layout[at])
+  }
+}
+
+// Whether the spans in an extent have had a column swapped with column 0, and no others have moved.
+spec fn is_swapped<K: Owned, P: Ordered + Owned>(
+  ordinary: [Placement<K, P>],
+  extent: Span<P>,
+  column: Int,
+  layout: [Placement<K, P>],
+) -> Bool {
+  is_rearranged(ordinary, layout) and every at in 0..layout.size {
+    if is_within(ordinary[at].span, extent) and ordinary[at].column == column {
+      layout[at].column == 0
+    } else if is_within(ordinary[at].span, extent) and ordinary[at].column == 0 {
+      layout[at].column == column
+    } else {
+      layout[at].column == ordinary[at].column
+    }
+  }
+}
+
+spec fn fits_counts<K: Owned, P: Ordered + Owned>(layout: [Placement<K, P>]) -> Bool {
+  every each in layout { each.column < each.column_count }
+}
+
+spec data Draft<K: Owned, P: Ordered + Owned> { layout: List<Placement<K, P>> }
+
+// Whether a layout is the one that makes room for the chosen span, if that fits the ordinary column
+// counts, and otherwise the ordinary one with two columns swapped in the chosen span's cluster.
+spec fn follows_choice<K: Owned, P: Ordered + Owned>(
+  ordinary: [Placement<K, P>],
+  chosen: Int,
+  extent: Span<P>,
+  layout: [Placement<K, P>],
+) -> Bool {
+  opaque
+
+  require 0 <= chosen < ordinary.size
+
+  any wanted: Draft<K, P> {
+    is_rearranged(ordinary, wanted.layout)
+      and makes_room(wanted.layout, chosen)
+      and if fits_counts(wanted.layout) {
+        identical(layout, wanted.layout)
+      } else {
+        is_swapped(ordinary, extent, ordinary[chosen].column, layout)
+      }
+  }
+}
