@@ -503,7 +503,7 @@ pub fn SpanMap.layout_choosing(self, window: Span<P>, chosen: K?) -> List<Placem
       and chosen is some(key)
       and @cluster_of(key) returns some(its)
       and @layout(window) returns plain {
-    every i in 0..plain.size {
+    spares_others(plain, its.extent, result) and every i in 0..plain.size {
       if plain[i].key == key { follows_choice(plain, i, its.extent, result) }
     }
   }
@@ -514,7 +514,11 @@ pub fn SpanMap.layout_choosing(self, window: Span<P>, chosen: K?) -> List<Placem
   cluster = @cluster_of(ordinary[at].key) else corrupt("each key in view has a span")
   proof if @is_valid() { view_is_uncut(self, window, ordinary, cluster) }
   placements = put_first(ordinary, at, cluster.extent)
-  proof if @is_valid() { choice_is_first(ordinary, at, cluster.extent, placements) }
+  proof if @is_valid() {
+    choice_is_first(ordinary, at, cluster.extent, placements)
+    choice_spares_others(ordinary, at, cluster.extent, placements)
+  }
+
   placements
 }
 

@@ -338,3 +338,14 @@ spec fn follows_choice<K: Owned, P: Ordered + Owned>(
       }
   }
 }
+
+// Whether each span outside an extent is placed just as in the ordinary layout.
+spec fn spares_others<K: Owned, P: Ordered + Owned>(
+  ordinary: [Placement<K, P>],
+  extent: Span<P>,
+  layout: [Placement<K, P>],
+) -> Bool {
+  layout.size == ordinary.size and every at in 0..layout.size {
+    is_within(ordinary[at].span, extent) or identical(layout[at], ordinary[at])
+  }
+}

@@ -117,3 +117,72 @@ proof fn view_is_uncut<K: Key + Copy + Owned, P: Ordered + Copy + Owned>(
 
   unfold is_cluster(map.entries.values(), cluster)
 }
+
+proof fn lowest_is_unique<K: Owned, P: Ordered + Owned>(
+  ordinary: [Placement<K, P>],
+  layout: [Placement<K, P>],
+  chosen: Span<P>,
+  at: Int,
+) {
+  require is_rearranged(ordinary, layout), 0 <= at < layout.size
+  require has_lowest_column(ordinary, at), is_lowest_left(layout[..at], chosen, layout[at])
+  require not overlap(chosen, layout[at].span),
+    every i in 0..at {
+      if overlap(ordinary[i].span, ordinary[at].span) { layout[i].column == ordinary[i].column }
+    }
+
+  claim layout[at].column == ordinary[at].column
+
+  unfold has_lowest_column(ordinary, at)
+  unfold is_lowest_left(layout[..at], chosen, layout[at])
+  prove not is_taken(layout[..at], chosen, layout[at].span, ordinary[at].column)
+  prove layout[at].column <= ordinary[at].column
+}
+
+// A span outside the extent overlaps none inside it, so the same columns are taken as before.
+proof fn room_spares_others<K: Owned, P: Ordered + Owned>(
+  ordinary: [Placement<K, P>],
+  chosen: Int,
+  extent: Span<P>,
+  layout: [Placement<K, P>],
+  count: Int,
+) {
+  require is_rearranged(ordinary, layout), makes_room(layout, chosen), 0 <= count <= layout.size
+  require are_all_lowest(ordinary), cuts_none(extent, ordinary)
+  require is_within(ordinary[chosen].span, extent)
+  claim every at in 0..count {
+    is_within(ordinary[at].span, extent) or layout[at].column == ordinary[at].column
+  }
+
+  decreases count
+
+  if count > 0 {
+    spec at = count - 1
+    room_spares_others(ordinary, chosen, extent, layout, at)
+    if not is_within(ordinary[at].span, extent) {
+      prove not overlap(layout[chosen].span, layout[at].span)
+      prove every i in 0..at {
+        if overlap(ordinary[i].span, ordinary[at].span) { layout[i].column == ordinary[i].column }
+      }
+
+      lowest_is_unique(ordinary, layout, layout[chosen].span, at)
+    }
+  }
+}
+
+proof fn choice_spares_others<K: Owned, P: Ordered + Owned>(
+  ordinary: [Placement<K, P>],
+  chosen: Int,
+  extent: Span<P>,
+  layout: [Placement<K, P>],
+) {
+  require 0 <= chosen < ordinary.size, is_within(ordinary[chosen].span, extent)
+  require are_all_lowest(ordinary), cuts_none(extent, ordinary)
+  require follows_choice(ordinary, chosen, extent, layout)
+  claim spares_others(ordinary, extent, layout)
+
+  unfold follows_choice(ordinary, chosen, extent, layout)
+  if makes_room(layout, chosen) {
+    room_spares_others(ordinary, chosen, extent, layout, layout.size)
+  }
+}
