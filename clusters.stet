@@ -491,6 +491,7 @@ pub fn SpanMap.layout_choosing(self, window: Span<P>, chosen: K?) -> List<Placem
   claim before corrupt(_) { not @is_valid() }
   claim if @is_valid() and @layout(window) returns plain { is_rearranged(plain, result) }
   claim if @is_valid() { are_apart(result) }
+  claim if @is_valid() { has_column_counts(@entries.values(), window, result) }
   claim if @is_valid() {
     every each in result { each.key != chosen or each.column == 0 }
   }
@@ -517,6 +518,7 @@ pub fn SpanMap.layout_choosing(self, window: Span<P>, chosen: K?) -> List<Placem
   proof if @is_valid() {
     choice_is_first(ordinary, at, cluster.extent, placements)
     choice_spares_others(ordinary, at, cluster.extent, placements)
+    choice_keeps_counts(@entries.values(), window, ordinary, at, cluster, placements)
   }
 
   placements

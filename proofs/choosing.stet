@@ -186,3 +186,140 @@ proof fn choice_spares_others<K: Owned, P: Ordered + Owned>(
     room_spares_others(ordinary, chosen, extent, layout, layout.size)
   }
 }
+
+// Where a span starts, each column up to its own is held by one that's open. However those are
+// rearranged, they need as many columns.
+proof fn column_is_still_needed<K: Owned, P: Ordered + Owned>(
+  ordinary: [Placement<K, P>],
+  layout: [Placement<K, P>],
+  at: Int,
+) {
+  require is_rearranged(ordinary, layout), are_apart(layout), is_by_start(ordinary)
+  require 0 <= at < ordinary.size, has_lowest_column(ordinary, at)
+
+  spec column = ordinary[at].column
+  claim any each in layout {
+    overlap(each.span, ordinary[at].span) and each.column >= column
+  }
+
+  spec open = open_with(ordinary, at)
+  spec before = open.map(i => ordinary[i].column)
+  spec after = open.map(i => layout[i].column)
+  unfold has_lowest_column(ordinary, at)
+  prove every lower in 0..column + 1 { before.has(lower) } by {
+    spec holder = range_list(0, at + 1).first_where(
+      i => overlap(ordinary[i].span, ordinary[at].span) and ordinary[i].column == lower
+    ) else never
+    spec place = open.find(holder) else never
+    prove before[place] == lower
+  }
+
+  prove every j in 0..open.size {
+    every i in 0..j {
+      overlap(layout[open[i]].span, layout[open[j]].span) and after[i] != after[j]
+    }
+  }
+
+  needs_as_many(before, after, column)
+}
+
+// The places of a span, and of the earlier ones that overlap it.
+spec fn open_with<K: Owned, P: Ordered + Owned>(layout: [Placement<K, P>], at: Int) -> [Int] {
+  opaque
+
+  require 0 <= at < layout.size
+  claim every i in result { 0 <= i <= at and overlap(layout[i].span, layout[at].span) }
+  claim every i in 0..at + 1 {
+    if overlap(layout[i].span, layout[at].span) { result.has(i) }
+  }
+
+  claim every j in 0..result.size {
+    every i in 0..j { result[i] < result[j] }
+  }
+
+  range_list(0, at + 1).filter(i => overlap(layout[i].span, layout[at].span))
+}
+
+proof fn needs_as_many(before: [Int], after: [Int], highest: Int) {
+  require highest >= 0, every column in 0..highest + 1 { before.has(column) }
+  require after.size == before.size,
+    every j in 0..after.size {
+      after[j] >= 0 and every i in 0..j { after[i] != after[j] }
+    }
+
+  claim any column in after { column >= highest }
+
+  pigeonhole(range_list(0, highest + 1), column => column, before)
+  if every column in after { column < highest } {
+    pigeonhole_in_range(after, column => column, 0, highest)
+  }
+}
+
+// Whether each span that has changed column is within its count.
+spec fn moves_within_counts<K: Owned, P: Ordered + Owned>(
+  ordinary: [Placement<K, P>],
+  layout: [Placement<K, P>],
+) -> Bool {
+  is_rearranged(ordinary, layout) and every at in 0..layout.size {
+    layout[at].column == ordinary[at].column or layout[at].column < layout[at].column_count
+  }
+}
+
+proof fn cluster_keeps_count<K: Owned, P: Ordered + Copy + Owned>(
+  entries: [Entry<P>],
+  window: Span<P>,
+  ordinary: [Placement<K, P>],
+  layout: [Placement<K, P>],
+  extent: Span<P>,
+) {
+  require are_all_lowest(ordinary), is_by_start(ordinary), cuts_none(extent, ordinary)
+  require counts_cluster(entries, window, ordinary, extent)
+  require moves_within_counts(ordinary, layout), are_apart(layout)
+  claim counts_cluster(entries, window, layout, extent)
+
+  prove every at in 0..layout.size {
+    if is_within(layout[at].span, extent) { takes_columns(layout, extent, layout[at].column_count) }
+  } by {
+    spec count = ordinary[at].column_count
+    prove takes_columns(ordinary, extent, count)
+    prove every each in ordinary {
+      if is_within(each.span, extent) { each.column_count == count }
+    }
+
+    spec last = ordinary.find_where(
+      each => is_within(each.span, extent) and each.column == count - 1
+    ) else never
+    column_is_still_needed(ordinary, layout, last)
+  }
+}
+
+proof fn choice_keeps_counts<K: Owned, P: Ordered + Copy + Owned>(
+  entries: [Entry<P>],
+  window: Span<P>,
+  ordinary: [Placement<K, P>],
+  chosen: Int,
+  cluster: Cluster<P>,
+  layout: [Placement<K, P>],
+) {
+  require 0 <= chosen < ordinary.size, is_within(ordinary[chosen].span, cluster.extent)
+  require is_cluster(entries, cluster), every each in ordinary { has_span(entries, each.span) }
+  require are_all_lowest(ordinary),
+    is_by_start(ordinary),
+    has_column_counts(entries, window, ordinary)
+  require follows_choice(ordinary, chosen, cluster.extent, layout), are_apart(layout)
+  claim has_column_counts(entries, window, layout)
+
+  unfold is_cluster(entries, cluster)
+  unfold has_column_counts(entries, window, ordinary)
+  prove counts_cluster(entries, window, ordinary, cluster.extent)
+  prove moves_within_counts(ordinary, layout) by {
+    unfold follows_choice(ordinary, chosen, cluster.extent, layout)
+    unfold has_lowest_column(ordinary, chosen)
+  }
+
+  prove every extent: Span<P> {
+    if is_extent(entries, extent) { counts_cluster(entries, window, layout, extent) }
+  } by {
+    cluster_keeps_count(entries, window, ordinary, layout, extent)
+  }
+}
