@@ -87,13 +87,19 @@ fn Track.boxes(self, window: Span<P>) -> List<Placement<Text, P>> {
   @map.layout(window)
 }
 
+fn Track.selected(self, window: Span<P>, name: Text) -> List<Placement<Text, P>> {
+  claim every each in result { each.column >= 0 and (each.key != name or each.column == 0) }
+
+  @map.layout_choosing(window, name)
+}
+
 fn exercise<P: Ordered + Copy + Owned>(start: P, end: P) {
   var track = Track<P> { map: SpanMap.new() }
   span = Span { start, end }
   track.add("atlas", span)
   track.move("atlas", span)
   _ = (track.is_free(start), track.pieces("atlas"), track.view(span), track.names(span))
-  _ = (track.visible(span), track.busiest(span), track.boxes(span))
+  _ = (track.visible(span), track.busiest(span), track.boxes(span), track.selected(span, "atlas"))
   track.forget("atlas")
 }
 

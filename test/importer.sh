@@ -59,13 +59,14 @@ fn Track.counts(self, b: P, c: P, window: Span<P>) -> List<Int> {
 }
 
 fn Track.view(self, b: P, window: Span<P>) -> List<Int> {
-  claim result.size == 4
+  claim result.size == 5
 
   [
     @map.keys_in(window).size,
     @map.keys_at(b).size,
     @map.peak_in(window)?.depth else 0,
     @map.layout(window).count(each => each.column == 0),
+    @map.layout_choosing(window, "bridge").count(each => each.column == 0),
   ]
 }
 
@@ -114,4 +115,4 @@ stet prove --thorough
 # A release proves more: every claim that a `must` line in the package rests on.
 stet release
 out/main > printed
-for _ in 1 2 3 4 5 6 7 8; do echo "[3, 2, 3, 2, 1, 2] [3, 1, 2, 2] 2 left right"; done | diff - printed
+for _ in 1 2 3 4 5 6 7 8; do echo "[3, 2, 3, 2, 1, 2] [3, 1, 2, 2, 1] 2 left right"; done | diff - printed
