@@ -81,6 +81,23 @@ Spans out of view take no column, so a span's column can change as the window mo
 don't depend on scrolling, lay out the `extent` of each cluster that `clusters_in(window)` gives. That
 takes time for all of the cluster's spans.
 
+To hold just the selected span still, call `layout_choosing(window, key)` on each frame. If that span
+is in view, it gets column 0. The others, in order, each get the lowest column that it and the earlier
+ones leave, so one that doesn't overlap it may be in column 0 too. Above,
+`day.layout_choosing(window, "review")` draws:
+
+```text
+09:00 [standup   ][workshop  ]
+10:00 [review    ][workshop  ]
+11:00 [review    ][workshop  ]
+12:00 [lunch                 ]
+```
+
+Only columns in the chosen span's cluster change, and never a `column_count`. Where the lowest columns
+would make that cluster wider, it has its ordinary layout instead, with column 0 and the chosen span's
+column swapped. If the key is `none`, has no span or is out of view, you get the ordinary layout.
+Nothing is remembered from one call to the next.
+
 ## Calls
 In a `SpanMap<K, P>`, a key is anything that can be copied and be a Map's key. A point is anything
 that can be copied and has `<`, such as an Int, a float, a Moment, a Text or a
@@ -103,6 +120,7 @@ is its number of spans.
 | `keys_at(point)` | The keys that are open there, in that same order. |
 | `peak_in(window)` | A `Peak`, or none if nothing is in view. Its `depth` is the most spans open at one point of the window. Its `stretch` runs from the earliest such point until one of those spans ends, even if another starts just then, or until the window ends. |
 | `layout(window)` | A `Placement` for each of `keys_in`, with its `key`, its whole `span`, its `column` and its `column_count`. |
+| `layout_choosing(window, key)` | The same, but with that key's span in column 0 if it's in view. The key may be none. |
 
 The endpoints are kept in a balanced tree that knows how many spans are open between them, so a
 call takes O(log n) time however large the cluster is. One that returns a list takes that for each
@@ -110,9 +128,10 @@ cluster in it. `keys_starting_in` takes O(1) for each member of a cluster, and u
 each key in a window where far more spans end than start. With a million spans at random
 (test/large.stet), a change or a lookup took 2 to 8 microseconds, and the whole run about 460 MB.
 
-`peak_in` takes O(log n) however much is in view. `keys_in`, `keys_at` and `layout` take at most that
-for each span that they give, and for an empty answer. Laying out 4 spans of a million took under a
-microsecond, and 200,000 that were all open at once took 30 ms (test/large_views.stet).
+`peak_in` takes O(log n) however much is in view. `keys_in`, `keys_at` and both layouts take at most
+that for each span that they give, and for an empty answer. With or without one chosen, laying out 4
+spans of a million took under a microsecond, and 200,000 that were all open at once took 30 ms
+(test/large_views.stet).
 
 For `add` and `remove`, O(log n) is the average. When the number of spans has doubled, or fallen to a
 quarter, one call resizes the hash maps that hold the keys. At a million spans that took 25 ms.
@@ -130,9 +149,14 @@ quarter, one call resizes the hash maps that hold the keys. At a million spans t
   `keys_at` gives as many as the depth.
 - There's a peak just when something is in view, and its depth and stretch are as the table says.
 - A layout has just the keys in view, in order, with their whole spans. Spans that overlap never share
-  a column, and each has the lowest that the earlier ones leave it.
+  a column, and with none chosen, each has the lowest that the earlier ones leave it.
+- A chosen span that's in view is in column 0. The others have the lowest columns that it and the
+  earlier ones leave them, unless one would then be beyond its column count, and then two columns are
+  swapped as above.
+- Choosing changes nothing but columns in the chosen span's cluster, and nothing at all if no chosen
+  span is in view.
 - A column count is one more than its cluster's highest column, and is exactly that cluster's greatest
-  depth within the window.
+  depth within the window, whether or not a span is chosen.
 - A change does what it says to its own span and to `size()`, and leaves the other spans alone. It's
   refused just when the table says, with that failure, and then changes nothing.
 - The map holds a key and two endpoints for each span that's in it, and none for a removed one.
