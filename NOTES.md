@@ -4,7 +4,8 @@
 - May choosing a span make its cluster take an extra column? The ticket's rule, that each other span
   gets the lowest column it can, sometimes needs more than rule 11 allows. Take W 0 to 2, X 1 to 4,
   Y 3 to 6 and Z 5 to 7, which are 2 deep. With Z chosen, that rule gives W 0, X 1, Y 2 and Z 0. The
-  ticket doesn't name rule 11, so it's kept, and the layout is W 1, X 0, Y 1 and Z 0 (see "Other rules").
+  ticket doesn't name rule 11, so it's kept, and the layout is W 1, X 0, Y 1 and Z 0. "Other rules"
+  says how.
 
 ## What must always hold
 1. Two spans are in one cluster exactly when a chain of overlaps connects them.

@@ -44,19 +44,6 @@ spec fn ends_first_column<K: Owned, P: Ordered + Owned>(
   }) and (point <= start or any each in placements { each.column == 0 and each.span.end == point })
 }
 
-proof fn room_keeps_apart<K: Owned, P: Ordered + Owned>(layout: [Placement<K, P>], chosen: Int) {
-  require makes_room(layout, chosen)
-  claim are_apart(layout)
-
-  prove every j in 0..layout.size {
-    layout[j].column >= 0 and every i in 0..j {
-      if overlap(layout[i].span, layout[j].span) { layout[i].column != layout[j].column }
-    }
-  } by {
-    unfold is_lowest_left(layout[..j], layout[chosen].span, layout[j])
-  }
-}
-
 // Whether each span lies either in an extent or clear of it.
 spec fn cuts_none<K: Owned, P: Ordered + Owned>(
   extent: Span<P>,
@@ -75,14 +62,6 @@ spec fn are_all_lowest<K: Owned, P: Ordered + Owned>(layout: [Placement<K, P>]) 
 proof fn lowest_keeps_apart<K: Owned, P: Ordered + Owned>(layout: [Placement<K, P>]) {
   require are_all_lowest(layout)
   claim are_apart(layout)
-
-  prove every j in 0..layout.size {
-    layout[j].column >= 0 and every i in 0..j {
-      if overlap(layout[i].span, layout[j].span) { layout[i].column != layout[j].column }
-    }
-  } by {
-    unfold has_lowest_column(layout, j)
-  }
 }
 
 proof fn choice_is_first<K: Owned, P: Ordered + Owned>(
@@ -95,10 +74,6 @@ proof fn choice_is_first<K: Owned, P: Ordered + Owned>(
   require are_all_lowest(ordinary), cuts_none(extent, ordinary)
   require follows_choice(ordinary, chosen, extent, layout)
   claim is_rearranged(ordinary, layout) and layout[chosen].column == 0 and are_apart(layout)
-
-  unfold follows_choice(ordinary, chosen, extent, layout)
-  lowest_keeps_apart(ordinary)
-  if makes_room(layout, chosen) { room_keeps_apart(layout, chosen) }
 }
 
 proof fn view_is_uncut<K: Key + Copy + Owned, P: Ordered + Copy + Owned>(
@@ -114,29 +89,6 @@ proof fn view_is_uncut<K: Key + Copy + Owned, P: Ordered + Copy + Owned>(
   claim every j in 0..layout.size {
     every i in 0..j { layout[i].key != layout[j].key }
   }
-
-  unfold is_cluster(map.entries.values(), cluster)
-}
-
-proof fn lowest_is_unique<K: Owned, P: Ordered + Owned>(
-  ordinary: [Placement<K, P>],
-  layout: [Placement<K, P>],
-  chosen: Span<P>,
-  at: Int,
-) {
-  require is_rearranged(ordinary, layout), 0 <= at < layout.size
-  require has_lowest_column(ordinary, at), is_lowest_left(layout[..at], chosen, layout[at])
-  require not overlap(chosen, layout[at].span),
-    every i in 0..at {
-      if overlap(ordinary[i].span, ordinary[at].span) { layout[i].column == ordinary[i].column }
-    }
-
-  claim layout[at].column == ordinary[at].column
-
-  unfold has_lowest_column(ordinary, at)
-  unfold is_lowest_left(layout[..at], chosen, layout[at])
-  prove not is_taken(layout[..at], chosen, layout[at].span, ordinary[at].column)
-  prove layout[at].column <= ordinary[at].column
 }
 
 // A span outside the extent overlaps none inside it, so the same columns are taken as before.
@@ -157,16 +109,7 @@ proof fn room_spares_others<K: Owned, P: Ordered + Owned>(
   decreases count
 
   if count > 0 {
-    spec at = count - 1
-    room_spares_others(ordinary, chosen, extent, layout, at)
-    if not is_within(ordinary[at].span, extent) {
-      prove not overlap(layout[chosen].span, layout[at].span)
-      prove every i in 0..at {
-        if overlap(ordinary[i].span, ordinary[at].span) { layout[i].column == ordinary[i].column }
-      }
-
-      lowest_is_unique(ordinary, layout, layout[chosen].span, at)
-    }
+    room_spares_others(ordinary, chosen, extent, layout, count - 1)
   }
 }
 
@@ -181,7 +124,6 @@ proof fn choice_spares_others<K: Owned, P: Ordered + Owned>(
   require follows_choice(ordinary, chosen, extent, layout)
   claim spares_others(ordinary, extent, layout)
 
-  unfold follows_choice(ordinary, chosen, extent, layout)
   if makes_room(layout, chosen) {
     room_spares_others(ordinary, chosen, extent, layout, layout.size)
   }
@@ -205,21 +147,6 @@ proof fn column_is_still_needed<K: Owned, P: Ordered + Owned>(
   spec open = open_with(ordinary, at)
   spec before = open.map(i => ordinary[i].column)
   spec after = open.map(i => layout[i].column)
-  unfold has_lowest_column(ordinary, at)
-  prove every lower in 0..column + 1 { before.has(lower) } by {
-    spec holder = range_list(0, at + 1).first_where(
-      i => overlap(ordinary[i].span, ordinary[at].span) and ordinary[i].column == lower
-    ) else never
-    spec place = open.find(holder) else never
-    prove before[place] == lower
-  }
-
-  prove every j in 0..open.size {
-    every i in 0..j {
-      overlap(layout[open[i]].span, layout[open[j]].span) and after[i] != after[j]
-    }
-  }
-
   needs_as_many(before, after, column)
 }
 
@@ -281,11 +208,6 @@ proof fn cluster_keeps_count<K: Owned, P: Ordered + Copy + Owned>(
     if is_within(layout[at].span, extent) { takes_columns(layout, extent, layout[at].column_count) }
   } by {
     spec count = ordinary[at].column_count
-    prove takes_columns(ordinary, extent, count)
-    prove every each in ordinary {
-      if is_within(each.span, extent) { each.column_count == count }
-    }
-
     spec last = ordinary.find_where(
       each => is_within(each.span, extent) and each.column == count - 1
     ) else never
@@ -309,14 +231,7 @@ proof fn choice_keeps_counts<K: Owned, P: Ordered + Copy + Owned>(
   require follows_choice(ordinary, chosen, cluster.extent, layout), are_apart(layout)
   claim has_column_counts(entries, window, layout)
 
-  unfold is_cluster(entries, cluster)
-  unfold has_column_counts(entries, window, ordinary)
-  prove counts_cluster(entries, window, ordinary, cluster.extent)
-  prove moves_within_counts(ordinary, layout) by {
-    unfold follows_choice(ordinary, chosen, cluster.extent, layout)
-    unfold has_lowest_column(ordinary, chosen)
-  }
-
+  prove moves_within_counts(ordinary, layout)
   prove every extent: Span<P> {
     if is_extent(entries, extent) { counts_cluster(entries, window, layout, extent) }
   } by {
