@@ -1,7 +1,7 @@
 // Rearranges a layout so that a chosen span has column 0, without changing its column counts.
 part of clusters
 
-// Takes the chosen span's place in the layout, and its cluster's extent.
+// Moves the span at index `chosen` to column 0. The extent is that of its cluster.
 fn put_first<K: Copy + Owned, P: Ordered + Copy + Owned>(
   ordinary: [Placement<K, P>],
   chosen: Int,
@@ -16,6 +16,8 @@ fn put_first<K: Copy + Owned, P: Ordered + Copy + Owned>(
   spec draft = Draft { layout: wanted }
   prove is_rearranged(ordinary, draft.layout)
   if wanted.all(each => each.column < each.column_count) { return wanted }
+
+  // A cluster may take no more columns than it's deep, and a swap never needs more.
   swap_with_first(ordinary, extent, ordinary[chosen].column)
 }
 
