@@ -137,29 +137,30 @@ For `add` and `remove`, O(log n) is the average. When the number of spans has do
 quarter, one call resizes the hash maps that hold the keys. At a million spans that took 25 ms.
 
 ## What's proved
+These rules are proved for Int points with Int or Text keys, and for Text, Moment and `(Text, Int)`
+points with Text keys (proved.stet). For other types, including floats, they're only tested.
+
 - Two spans share a cluster exactly when a chain of overlaps connects them. Spans that merely touch
   stay apart, unless another reaches across the point where they meet.
-- A cluster's extent runs from its earliest start to its latest end, its depth is reached at some
-  point and exceeded at none, and its size counts its spans. `depth_at` is exact too.
-- A preview's pieces are just the clusters that the removal then leaves within the old extent.
-- `clusters` and `clusters_in` give just the clusters that they should, in order, and
-  `keys_starting_in` gives just the keys that it should, each once, by their starts and then in the
-  order that they were added.
-- `keys_in` and `keys_at` give just the keys in view or open there, each once and in that order, and
-  `keys_at` gives as many as the depth.
+- A cluster's extent runs from its earliest start to its latest end, its depth is the most spans open
+  at one point, and its size counts its spans. `depth_at` is exact too.
+- A preview shows just the clusters that the removal then leaves of the span's own.
+- `clusters` gives every cluster, and `clusters_in` just those that overlap the window, in order.
+- `keys_starting_in`, `keys_in` and `keys_at` give just the keys that the table says, each once, by
+  their starts and then in the order that they were added. `keys_at` gives as many as the depth.
 - There's a peak just when something is in view, and its depth and stretch are as the table says.
 - A layout has just the keys in view, in order, with their whole spans. Spans that overlap never share
   a column, and with none chosen, each has the lowest that the earlier ones leave it.
 - A chosen span that's in view is in column 0. The others have the lowest columns that it and the
-  earlier ones leave them, unless one would then be beyond its column count, and then two columns are
-  swapped as above.
+  earlier ones leave them. If that would widen the cluster, it has its ordinary layout instead, with
+  column 0 and the chosen span's column swapped.
 - Choosing changes nothing but columns in the chosen span's cluster, and nothing at all if no chosen
   span is in view.
 - A column count is one more than its cluster's highest column, and is exactly that cluster's greatest
   depth within the window, whether or not a span is chosen.
-- A change does what it says to its own span and to `size()`, and leaves the other spans alone. It's
-  refused just when the table says, with that failure, and then changes nothing.
-- The map holds a key and two endpoints for each span that's in it, and none for a removed one.
+- Adding, resizing or removing a span leaves the other spans alone, and `get` and `size` then show the
+  change. A change is refused just when the table says, with that failure, and then does nothing.
+- The map keeps no key or endpoint of a removed span. How many bytes it takes is only tested.
 - The tree stays balanced, so its height is O(log n).
 - Each change or search ends, and doesn't panic, apart from the limits below.
 
@@ -174,13 +175,10 @@ type Day { events: SpanMap<Text, Int> }
   claim @events.is_valid()
 ```
 
-A search may panic on a map that isn't valid, so a claim that makes one itself may have to say
+The prover allows that a search might panic, so a claim that calls one may have to say
 `if map.cluster_of(key) returns found { … }`.
 
 ### Where the proofs stop
-- They're checked for Int points with Int or Text keys, and for Text, Moment and `(Text, Int)` points
-  with Text keys (proved.stet).
-- They count what the map holds, and not bytes.
 - A call can still run out of memory or stack, though the tree has at most 113 levels.
 - A change also panics if a count passes 2^56, which should take at least 2^55 adds. The claims allow
   that panic at any time, so it's only tested that it doesn't come sooner.
@@ -189,9 +187,11 @@ A search may panic on a map that isn't valid, so a claim that makes one itself m
   the types above.
 - If a claim of your own rests on the package's, your program proves those again for each type of
   point that it uses. That works for the types above, and others may or may not pass. With floats,
-  don't count on `is_valid()` or on the claims about searches. Your other claims still pass,
-  though those on code that calls the package can take half a minute for each type, the first time.
-- A program that says `must not panic` can't change a map. `must only panic explicitly` is fine.
+  don't count on `is_valid()` or on the claims about searches.
+- Claims of your own that don't rest on the package's still pass, for any type. One on code that calls
+  the package can take half a minute for each type, the first time.
+- A program that says `must not panic` can't change a map, or ask it anything but `get`, `size` and
+  `depth_at`, even if the map is valid. Say `must only panic explicitly`, which allows every call.
 
 ## What's only tested
 - Other types of points and keys, and the handling of NaN. Int, float, Text, Moment, tuple and
