@@ -35,3 +35,41 @@ All of it went through programs that import the package.
 - `stet prove` says that some steps are "not proved, since this program doesn't build their code". In
   a copy, I made the first of them false, and then made four slips in the code of views and layouts.
   It refused all five, so I found no gap behind that message.
+
+## 2027-01-09, at c1d1ffb
+**No bug found.** This review looked where the one above didn't, and that one's five items still stand.
+
+### For the owner to decide
+1. **The clash in item 1 above is common on the ticket's own data.** I scrolled a 300-base view over
+   200,000 random reads, 10 bases at a time, past 150 chosen reads. With reads of 100 to 150 bases at
+   30-fold coverage, 549 of the 6,301 frames that showed the chosen read had the swapped layout in place
+   of the ticket's, and 68 of the 150 reads met one. Three other mixes of reads gave 4% to 8% of frames.
+   The ticket's rule never needed more than one extra column, and the chosen read always had column 0.
+2. **Should a map be savable with its order of adding?** A SpanMap has no JSON, and no call lists its
+   keys in the order that they were added. Add "a" 5 to 9 and then "b" 0 to 9, and build a second map
+   from the first's `layout`. They agree until "a" is resized to 0 to 9 in both. Then the first lays out
+   a 0/2, b 1/2, and the second b 0/2, a 1/2. Both follow NOTES.md, but a caller who wants the same
+   columns after a reload has to keep that order itself.
+3. **Should README.md's costs mention very large points?** Add a span from "99999999" to a Text of 1 MB.
+   Adding 100,000 short spans before it and removing them again then takes 4 s, where it takes 0.1 s if
+   that Text is 1 KB. I can't think of a real user with such a point.
+
+### What I tried
+All of it went through programs that import the package.
+- Those 22,690 frames, through a Python library that wraps the package, against a separate model of
+  README.md's rules. All agreed, and so did 160 previews in those maps with the removals that followed.
+- The ticket's cases 6 and 7 in Wasm and JavaScript releases. Both were right, in under half a second.
+- README.md's two programs, and its drawing with "review" chosen, which print what it shows.
+- 40,000 bookings from several cores at once through a locked port, 20,000 layouts of one Frozen map
+  from several cores, and a copy that was stopped in the middle of an `add` by a memory limit. The
+  counts added up, the layouts matched one core's, and the original map kept its spans.
+- Borrowed and empty keys, a `()` key, a chosen key that's itself none, and resizing or removing spans
+  while looping over an answer. Bool, Char, Duration, nanosecond Timestamp and 4 KB array points.
+- Costs that the gate doesn't check. A million clusters, or a preview with a million pieces, took 0.2 s,
+  and a choice that swaps columns along a chain of a million took 0.16 s. Keys that differ only in their
+  high bits, 400-byte keys, 2 KB points, and growing and shrinking across the size at which the hash
+  maps are rebuilt were all quick.
+- Releases that make every call under `must only panic explicitly`, with Text, Moment, Date, u32,
+  `(Text, Int)` and `(Text, F64)` points. All passed, and so did `stet prove deps` in an importer.
+- An importer can't interpolate a `Placement` with Text keys, or a `Cluster` with Text points, but can
+  with Ints. That's Stet's rule for a library's records that hold strings (`stet doc 2.9`).
