@@ -1,34 +1,24 @@
-import clusters { Cluster, Refusal, Span, SpanMap }
-
-// Makes a map whose keys are the spans' positions in the list.
-fn map_of<P: Ordered + Copy + Owned>(spans: [(P, P)]) -> SpanMap<Int, P> {
-  var map = SpanMap<Int, P>.new()
-  for key, (start, end) in spans { map.add(key, start, end) }
-  map
-}
-
-fn cluster<P: Ordered + Copy + Owned>(start: P, end: P, depth: Int, size: Int) -> Cluster<P> {
-  Cluster { extent: Span { start, end }, depth, size }
-}
+import clusters { Refusal, Span, SpanMap }
+import ./helpers { cluster, numbered }
 
 test "a span is open at its start, and not at its end" {
-  map = map_of([(1, 3), (3, 5), (2, 4)])
+  map = numbered([(1, 3), (3, 5), (2, 4)])
   expect List.filled_by(6, point => map.depth_at(point)) == [0, 1, 2, 2, 1, 0]
 }
 
 test "a chain is one cluster, though its ends don't overlap" {
-  map = map_of([(0, 4), (3, 7), (6, 9)])
+  map = numbered([(0, 4), (3, 7), (6, 9)])
   expect map.cluster_of(each(0..3)) == cluster(0, 9, 2, 3)
 }
 
 test "spans that merely touch stay apart" {
-  map = map_of([(3, 5), (1, 3)])
+  map = numbered([(3, 5), (1, 3)])
   expect map.cluster_at(2) == cluster(1, 3, 1, 1) and map.cluster_at(3) == cluster(3, 5, 1, 1)
   expect map.cluster_at(0) is none and map.cluster_at(5) is none
 }
 
 test "resizing a span joins clusters, and parts them again" {
-  var map = map_of([(1, 3), (3, 5)])
+  var map = numbered([(1, 3), (3, 5)])
   map.resize(0, 1, 4)
   expect map.cluster_of(1) == cluster(1, 5, 2, 2)
   map.resize(0, 1, 3)
@@ -36,7 +26,7 @@ test "resizing a span joins clusters, and parts them again" {
 }
 
 test "a preview shows the pieces that removing a bridge then leaves" {
-  var map = map_of([(1, 9), (0, 3), (2, 4), (4, 6), (8, 12), (20, 21)])
+  var map = numbered([(1, 9), (0, 3), (2, 4), (4, 6), (8, 12), (20, 21)])
   pieces = try map.preview_removal(0)
   expect pieces == [cluster(0, 4, 2, 2), cluster(4, 6, 1, 1), cluster(8, 12, 1, 1)]
   expect map.cluster_of(0) == cluster(0, 12, 3, 5)
@@ -45,32 +35,32 @@ test "a preview shows the pieces that removing a bridge then leaves" {
 }
 
 test "a preview has no pieces for a span that's alone, and one for a span with a twin" {
-  map = map_of([(1, 2), (5, 6), (5, 6)])
+  map = numbered([(1, 2), (5, 6), (5, 6)])
   expect (try map.preview_removal(0)).is_empty()
   expect (try map.preview_removal(each(1, 2))) == [cluster(5, 6, 1, 1)]
   expect map.preview_removal(3) is none
 }
 
 test "a window shows whole clusters, and not those that only touch it" {
-  map = map_of([(0, 2), (2, 5), (4, 6), (7, 9), (9, 10)])
+  map = numbered([(0, 2), (2, 5), (4, 6), (7, 9), (9, 10)])
   expect map.clusters_in(Span { start: 5, end: 9 }) == [cluster(2, 6, 2, 2), cluster(7, 9, 1, 1)]
   expect map.clusters_in(Span { start: 6, end: 7 }).is_empty()
   expect map.clusters().size == 4
 }
 
 test "members that start together are listed as they were added, even after a resize" {
-  var map = map_of([(5, 6), (5, 9), (4, 6), (9, 10)])
+  var map = numbered([(5, 6), (5, 9), (4, 6), (9, 10)])
   map.resize(0, 5, 8)
   expect map.keys_starting_in((try map.cluster_of(0)).extent) == [2, 0, 1]
 }
 
 test "points can be of any ordered type, and reach its limits" {
   (least, most) = (Int.min_value(), Int.max_value())
-  expect map_of([(least, most), (most - 1, most)]).cluster_at(least) == cluster(least, most, 2, 2)
-  expect map_of<Text>([("a", "c"), ("b", "d")]).cluster_at("cat") == cluster<Text>("a", "d", 2, 2)
-  expect map_of([((1, 50), (2, 10))]).cluster_at((1, 999)) == cluster((1, 50), (2, 10), 1, 1)
+  expect numbered([(least, most), (most - 1, most)]).cluster_at(least) == cluster(least, most, 2, 2)
+  expect numbered<Text>([("a", "c"), ("b", "d")]).cluster_at("cat") == cluster<Text>("a", "d", 2, 2)
+  expect numbered([((1, 50), (2, 10))]).cluster_at((1, 999)) == cluster((1, 50), (2, 10), 1, 1)
   noon = Moment.epoch() + 12h
-  expect map_of([(noon, noon + 1h)]).cluster_at(noon) == cluster(noon, noon + 1h, 1, 1)
+  expect numbered([(noon, noon + 1h)]).cluster_at(noon) == cluster(noon, noon + 1h, 1, 1)
 }
 
 type Room = red | blue
@@ -82,7 +72,7 @@ test "keys need no order" {
 }
 
 test "a refused change changes nothing" {
-  var map = map_of([(1, 3)])
+  var map = numbered([(1, 3)])
   expect map.add(0, 5, 6) fails :duplicate_key
   expect map.add(1, 2, 2) fails :invalid_span
   expect map.add(1, 2, 1) fails :invalid_span
@@ -93,7 +83,7 @@ test "a refused change changes nothing" {
 }
 
 test "if both the key and the span are wrong, the refusal names the key" {
-  var map = map_of([(1, 3)])
+  var map = numbered([(1, 3)])
   expect map.add(0, 2, 1) fails :duplicate_key
   expect map.resize(1, 2, 1) fails :unknown_key
 }
@@ -106,29 +96,20 @@ test "each refusal says what was wrong" {
   ]
 }
 
-test "a NaN is never stored, and no span is open at one" {
-  nan = 0.0 / 0.0
-  var map = map_of([(-F64.infinity(), F64.infinity())])
-  expect map.add(1, nan, 1.0) fails :invalid_span
-  expect map.resize(0, 1.0, nan) fails :invalid_span
-  expect map.depth_at(nan) == 0 and map.cluster_at(nan) is none and map.depth_at(0.0) == 1
-  window = each(Span { start: nan, end: 1.0 }, Span { start: -F64.infinity(), end: nan })
-  expect map.clusters_in(window).is_empty() and map.keys_starting_in(window).is_empty()
-
-  // These two tuples do compare, by their first parts.
-  expect map_of([((1, nan), (2, 0.0))]) fails :invalid_span
+test "a span can reach from one infinity to the other" {
+  expect numbered([(-F64.infinity(), F64.infinity())]).depth_at(0.0) == 1
 }
 
 test "the two zeros of a float are one point" {
   zero = each(0.0, -0.0)
-  map = map_of([(-1.0, zero), (-zero, 1.0)])
+  map = numbered([(-1.0, zero), (-zero, 1.0)])
   expect map.depth_at(0.0) == 1 and map.depth_at(-0.0) == 1
   expect map.cluster_at(zero) == cluster(0.0, 1.0, 1, 1)
 }
 
 // Expects a map of one span to refuse a point that holds a NaN, and to find nothing there.
 fn expect_no_place<P: Ordered + Copy + Owned>(low: P, nan: P, high: P) {
-  var map = map_of([(low, high)])
+  var map = numbered([(low, high)])
   for (start, end) in [(low, nan), (nan, high), (nan, nan)] {
     expect map.add(1, start, end) fails :invalid_span
     expect map.resize(0, start, end) fails :invalid_span
@@ -145,6 +126,9 @@ fn expect_no_place<P: Ordered + Copy + Owned>(low: P, nan: P, high: P) {
 test "a NaN has no place in the order, whatever holds it" {
   nan = 0.0 / 0.0
   expect_no_place(0.0, nan, 2.0)
+  expect_no_place(-F64.infinity(), nan, F64.infinity())
+
+  // These do compare with their neighbors, by their first parts.
   expect_no_place((0, 0.0), (1, nan), (2, 0.0))
   expect_no_place<List<F64>>([0.0], [1.0, nan], [2.0])
   expect_no_place(Frozen.of((0, 0.0)), Frozen.of((1, nan)), Frozen.of((2, 0.0)))

@@ -1,30 +1,16 @@
-import clusters { Peak, Placement, Span, SpanMap }
+import clusters { Peak, SpanMap }
+import ./helpers { choosing, laid_out, map_of, span }
 
 fn seven_spans() -> SpanMap<Text, Int> {
-  var map = SpanMap<Text, Int>.new()
-  map.add("A", 0, 10)
-  map.add("B", 2, 4)
-  map.add("C", 3, 6)
-  map.add("D", 4, 8)
-  map.add("E", 10, 12)
-  map.add("F", 14, 18)
-  map.add("G", 14, 16)
-  map
-}
-
-fn span(start: Int, end: Int) -> Span<Int> { Span { start, end } }
-
-// Writes a layout with each key's column and column count, as in "C 2/3".
-fn written(placements: [Placement<Text, Int>]) -> Text {
-  placements.map(each => "{each.key} {each.column}/{each.column_count}").join(", ")
-}
-
-fn laid_out(map: SpanMap<Text, Int>, start: Int, end: Int) -> Text {
-  written(map.layout(span(start, end)))
-}
-
-fn choosing(map: SpanMap<Text, Int>, key: Text?, start: Int, end: Int) -> Text {
-  written(map.layout_choosing(span(start, end), key))
+  map_of([
+    ("A", 0, 10),
+    ("B", 2, 4),
+    ("C", 3, 6),
+    ("D", 4, 8),
+    ("E", 10, 12),
+    ("F", 14, 18),
+    ("G", 14, 16),
+  ])
 }
 
 test "the spans that overlap a window are in view, and not those that only touch it" {
@@ -117,26 +103,19 @@ test "choosing a span that's in column 0 anyway, or none that exists, changes no
 
 test "a window that's empty, backward or has a NaN shows no chosen span" {
   expect seven_spans().layout_choosing(each(span(5, 5), span(9, 1)), "A").is_empty()
-  var floats = SpanMap<Text, F64>.new()
-  floats.add("A", 0.0, 10.0)
-  expect floats.layout_choosing(Span { start: 0.0, end: 0.0 / 0.0 }, "A").is_empty()
-}
-
-fn map_of(spans: [(Text, Int, Int)]) -> SpanMap<Text, Int> {
-  var map = SpanMap<Text, Int>.new()
-  for (key, start, end) in spans { map.add(key, start, end) }
-  map
+  floats = map_of<Text, F64>([("A", 0.0, 10.0)])
+  expect floats.layout_choosing(span(0.0, 0.0 / 0.0), "A").is_empty()
 }
 
 test "the spans around a chosen one each get the lowest column that's left" {
-  map = map_of([("P", 0, 3), ("Q", 1, 4), ("R", 2, 8), ("S", 6, 9), ("T", 7, 10)])
+  map = map_of<Text, Int>([("P", 0, 3), ("Q", 1, 4), ("R", 2, 8), ("S", 6, 9), ("T", 7, 10)])
   expect choosing(map, "T", 0, 10) == "P 0/3, Q 1/3, R 2/3, S 1/3, T 0/3"
   expect choosing(map, "R", 0, 10) == "P 1/3, Q 2/3, R 0/3, S 1/3, T 2/3"
 }
 
 // The lowest columns would be W 0, X 1, Y 2 and Z 0, though no three of them are ever open at once.
 test "two columns are swapped where the lowest ones would widen a chosen span's cluster" {
-  var map = map_of([("W", 0, 2), ("X", 1, 4), ("Y", 3, 6), ("Z", 5, 7)])
+  var map = map_of<Text, Int>([("W", 0, 2), ("X", 1, 4), ("Y", 3, 6), ("Z", 5, 7)])
   expect choosing(map, "Z", 0, 7) == "W 1/2, X 0/2, Y 1/2, Z 0/2"
 
   // Neither a deeper cluster nor a depth that's out of view gives it more room.
