@@ -1,5 +1,5 @@
 import clusters { Refusal, Span, SpanMap }
-import ./helpers { cluster, numbered }
+import ./helpers { cluster, map_of, numbered, span }
 
 test "a span is open at its start, and not at its end" {
   map = numbered([(1, 3), (3, 5), (2, 4)])
@@ -132,4 +132,32 @@ test "a NaN has no place in the order, whatever holds it" {
   expect_no_place((0, 0.0), (1, nan), (2, 0.0))
   expect_no_place<List<F64>>([0.0], [1.0, nan], [2.0])
   expect_no_place(Frozen.of((0, 0.0)), Frozen.of((1, nan)), Frozen.of((2, 0.0)))
+}
+
+test "a previewed span is listed with its pieces' members until it's removed" {
+  var map = map_of<Text, Int>([("bridge", 0, 9), ("a", 0, 3), ("b", 6, 9)])
+  expect (try map.preview_removal("bridge")) == [cluster(0, 3, 1, 1), cluster(6, 9, 1, 1)]
+  expect map.keys_starting_in(span(0, 3)) == ["bridge", "a"]
+  _ = map.remove("bridge")
+  expect map.keys_starting_in(span(0, 3)) == ["a"]
+}
+
+test "a map and its copy change separately" {
+  var original = map_of<Text, Int>([("A", 0, 10), ("B", 2, 4), ("C", 6, 8)])
+  var other = copy original
+  _ = other.remove("A")
+  original.resize("B", 2, 7)
+  expect original.clusters() == [cluster(0, 10, 3, 3)]
+  expect other.clusters() == [cluster(2, 4, 1, 1), cluster(6, 8, 1, 1)]
+}
+
+test "nothing is left in a map whose only span was removed" {
+  var map = map_of<Text, Int>([("A", 0, 10)])
+  _ = map.remove("A")
+  window = span(0, 10)
+  expect map.size() == 0 and map.depth_at(0) == 0 and map.clusters_in(window).is_empty()
+  expect map.keys_in(window).is_empty() and map.keys_starting_in(window).is_empty()
+  expect map.peak_in(window) is none
+  expect map.layout(window).is_empty() and map.layout_choosing(window, "A").is_empty()
+  expect map.cluster_of("A") is none and map.preview_removal("A") is none
 }

@@ -124,3 +124,48 @@ test "two columns are swapped where the lowest ones would widen a chosen span's 
   expect choosing(map, "Z", 1, 9) == "W 1/2, X 0/2, Y 1/2, Z 0/2, a 0/3, b 1/3, c 2/3"
   expect choosing(map, "Z", 0, 7) == "W 0/3, d 1/3, e 2/3, X 1/3, Y 2/3, Z 0/3"
 }
+
+test "a swap leaves the other columns and clusters alone, and depends on the window" {
+  map = map_of<Text, Int>([
+    ("L", 0, 7),
+    ("W", 0, 2),
+    ("X", 1, 4),
+    ("Y", 3, 6),
+    ("Z", 5, 7),
+    ("M", 7, 9),
+    ("N", 8, 9),
+  ])
+  expect laid_out(map, 0, 9) == "L 0/3, W 1/3, X 2/3, Y 1/3, Z 2/3, M 0/2, N 1/2"
+  expect choosing(map, "Z", 0, 9) == "L 2/3, W 1/3, X 0/3, Y 1/3, Z 0/3, M 0/2, N 1/2"
+  expect choosing(map, "Z", 2, 9) == "L 1/3, X 0/3, Y 2/3, Z 0/3, M 0/2, N 1/2"
+}
+
+test "the order of adding decides a tie that only comes about later" {
+  var first = map_of<Text, Int>([("a", 5, 9), ("b", 0, 9)])
+  var second = map_of<Text, Int>([("b", 0, 9), ("a", 5, 9)])
+  expect laid_out(first, 0, 9) == "b 0/2, a 1/2" and laid_out(second, 0, 9) == "b 0/2, a 1/2"
+  first.resize("a", 0, 9)
+  second.resize("a", 0, 9)
+  expect laid_out(first, 0, 9) == "a 0/2, b 1/2" and laid_out(second, 0, 9) == "b 0/2, a 1/2"
+}
+
+test "a view can have Text points" {
+  map = map_of<Text, Text>([
+    ("p", "apple", "cherry"),
+    ("q", "banana", "date"),
+    ("r", "cherry", "fig"),
+  ])
+  expect laid_out(map, "b", "e") == "p 0/2, q 1/2, r 0/2"
+  expect choosing(map, "q", "b", "e") == "p 1/2, q 0/2, r 1/2"
+  expect map.peak_in(span("b", "e")) == Peak<Text> { depth: 2, stretch: span("banana", "cherry") }
+  expect map.keys_at("cherry") == ["q", "r"]
+}
+
+test "a view can reach the least and the greatest Int" {
+  (least, most) = (Int.min_value(), Int.max_value())
+  map = map_of<Text, Int>([("whole", least, most), ("top", most - 1, most)])
+  expect map.keys_at(least) == ["whole"] and map.keys_at(most - 1) == ["whole", "top"]
+  expect map.keys_at(most).is_empty()
+  expect map.peak_in(span(least, most)) == Peak { depth: 2, stretch: span(most - 1, most) }
+  expect choosing(map, "top", least, most) == "whole 1/2, top 0/2"
+}
