@@ -1,32 +1,18 @@
 // Checks that no call walks through the spans that it doesn't report. Each call is timed on a small
 // map and a large one of the same shape, so the verdict doesn't depend on the machine's speed.
 import clusters { Span, SpanMap }
-import extra/timing
+import ./support/checks { timed }
+import ./support/shapes { Shape }
 
 const small = 256
 const large = 131_072
 
 // From the small map to the large, a walk gets 512 times slower, and a search 2 or 3 times.
-const most_slowdown = 40.0
-
-// How the spans lie. Span number i starts at or before 2i, and all of them end by 4 * count.
-type Shape = apart | chain | covered | nested | pile | staircase
-
-fn Shape.span(self, i: Int, count: Int) -> (Int, Int) {
-  match self {
-    :apart => (2 * i, 2 * i + 1)
-    :chain => (2 * i, 2 * i + 3)
-    // Two spans cover the rest, since with just one, its preview would be a long answer.
-    :covered => if i < 2 { (0, 4 * count) } else { (2 * i, 2 * i + 1) }
-    :nested => (2 * i, 4 * count - 2 * i)
-    :pile => (0, 4 * count)
-    :staircase => (2 * i, 2 * i + 2 * count)
-  }
-}
+const most_slowdown = 40
 
 // A window with at most three spans in view. It's near span number i, unless that's in a crowd.
-fn Shape.quiet_window(self, i: Int, count: Int) -> Span<Int> {
-  start = match self {
+fn quiet_window(shape: Shape, i: Int, count: Int) -> Span<Int> {
+  start = match shape {
     :apart | :chain | :covered => 2 * i
     :nested | :staircase => 4 * count - 5
     :pile => 4 * count
@@ -52,13 +38,12 @@ type Call =
   | layout_choosing
   | peak_in_a_long_window
 
-// Makes a call near span number i, whose answer is short. It returns a number from that answer, so
-// that the call can't be optimized away.
+// Makes a call near span number i, whose answer is short. It returns a number from that answer.
 fn Call.make(self, edit map: SpanMap<Int, Int>, shape: Shape, i: Int) -> Int {
   count = map.size()
-  (start, end) = shape.span(i, count)
+  Span { start, end } = shape.span(i, count)
   short = Span { start: 2 * i + 1, end: 2 * i + 3 }
-  quiet = shape.quiet_window(i, count)
+  quiet = quiet_window(shape, i, count)
 
   // This holds at most one start, and in most shapes nearly all of the ends.
   the_rest = Span { start: 2 * count - 2 - i % 2, end: 4 * count + 1 }
@@ -88,36 +73,22 @@ fn Call.make(self, edit map: SpanMap<Int, Int>, shape: Shape, i: Int) -> Int {
   }
 }
 
-fn map_of(shape: Shape, count: Int) -> SpanMap<Int, Int> {
-  var map = SpanMap<Int, Int>.new()
-  for i in 0..count {
-    (start, end) = shape.span(i, count)
-    map.add(i, start, end)
-  }
-
-  map
-}
-
-// The nanoseconds that a call takes in the fastest of several rounds, since a busy machine only
-// ever adds time.
-fn time_of(call: Call, edit map: SpanMap<Int, Int>, shape: Shape) -> F64 {
+// Times a batch of calls. Their answers are added to a total that's printed, so they have to be
+// made.
+fn time_of(call: Call, shape: Shape, edit map: SpanMap<Int, Int>, edit total: Int) -> Duration {
   // These few paths stay in the cache, whose misses would blur the comparison.
-  spans = timing.inputs(List.filled_by(15, n => n * map.size() / 15))
-  report = timing.run(timing.Options { time_per_case: 20ms, rounds: 10 }, (edit bench) => {
-    bench.time(call.name, spans, i => call.make(edit map, shape, i))
-  })
-
-  report.cases[0].best()
+  spans = List.filled_by(15, n => n * map.size() / 15)
+  what = "{call.name}, {shape.name}, {map.size()} spans"
+  timed(what, 1500, n => { total += call.make(edit map, shape, spans[n % 15]) }, rounds: 10)
 }
 
 fn main() -> u8 {
-  var code: u8 = 0
+  var code: u8 = 0, total = 0
   for shape in Shape.all {
-    var few = map_of(shape, small), many = map_of(shape, large)
+    var few = shape.map(small), many = shape.map(large)
     for call in Call.all {
-      (before, after) = (time_of(call, edit few, shape), time_of(call, edit many, shape))
-      row = "{shape.name.pad_end(10)} {call.name.pad_end(26)}"
-      Console.print("{row} {before.to_fixed(0)} ns, then {after.to_fixed(0)} ns")
+      before = time_of(call, shape, edit few, edit total)
+      after = time_of(call, shape, edit many, edit total)
       if after > before * most_slowdown {
         Log.line("{call} slows down too much as the map grows, in the shape {shape}")
         code = 1
@@ -125,5 +96,6 @@ fn main() -> u8 {
     }
   }
 
+  Console.print("The answers add up to {total}.")
   code
 }

@@ -2,20 +2,10 @@
 // call took. If a call walked through a cluster, the second half would run for hours.
 import clusters { Cluster, Span, SpanMap }
 import random
+import ./support/checks { check, timed }
+import ./support/shapes { Shape }
 
 const count = 1_000_000
-
-fn check(is_true: Bool, what: Str) {
-  if not is_true { panic("wrong answer: {what}") }
-}
-
-// Calls `work` with each number below `calls`, and prints the time for one call.
-fn timed<E>(name: Str, calls: Size, work: fn(Int) fails E) {
-  start = Clock.monotonic()
-  for n in 0..calls { work(n) }
-  micros = F64((Clock.monotonic() - start).micros()) / F64(calls)
-  Console.print("{name.pad_end(36)} {micros.to_fixed(2)} us")
-}
 
 // Goes through the spans by their starts, with a list of the ends of those that are still open.
 fn swept(spans: [Span<Int>]) -> List<Cluster<Int>> {
@@ -69,10 +59,16 @@ fn scattered() {
   check(map.size() == 0 and map.clusters().is_empty(), "the emptied map")
 }
 
-// Sorted input is the worst case for a tree that doesn't balance itself.
-fn one_chain() {
+// Builds a map of a shape, and prints what each add took.
+fn timed_map(shape: Shape) -> SpanMap<Int, Int> {
   var map = SpanMap<Int, Int>.new()
-  timed("add, in order", count, key => map.add(key, key * 2, key * 2 + 3))
+  timed("add, {shape.name}", count, key => shape.add(edit map, key, count))
+  map
+}
+
+// Sorted input is the worst case for a tree that doesn't balance itself.
+fn clusters_of_a_chain() {
+  map = timed_map(:chain)
   whole = Cluster { extent: Span { start: 0, end: count * 2 + 1 }, depth: 2, size: count }
   timed(
     "cluster_at, in one chain",
@@ -87,31 +83,29 @@ fn one_chain() {
   check(map.keys_starting_in(whole.extent) == List.filled_by(count, key => key), "a chain's keys")
 }
 
-fn one_pile() {
-  var map = SpanMap<Int, Int>.new()
-  timed("add, all the same", count, key => map.add(key, 0, 1))
+fn emptying_a_pile() {
+  var map = timed_map(:pile)
   timed("cluster_of and remove, in one pile", count, key => {
     check(map.cluster_of(key)?.depth == count - key and map.remove(key) is not none, "a pile")
   })
 }
 
 // All the starts come first, and then all the ends, which a search for keys has to skip.
-fn one_nest() {
-  var map = SpanMap<Int, Int>.new()
-  timed("add, nested", count, key => map.add(key, key, 2 * count - key))
-  ends = Span { start: count, end: 2 * count + 1 }
+fn searches_in_a_nest() {
+  var map = timed_map(:nested)
+  ends = Span { start: 2 * count, end: 4 * count + 1 }
   timed("keys_starting_in, among ends", 1000, _ => {
     check(map.keys_starting_in(ends).is_empty(), "a window of ends")
   })
 
-  whole = Cluster { extent: Span { start: 0, end: 2 * count }, depth: count, size: count }
+  whole = Cluster { extent: Span { start: 0, end: 4 * count }, depth: count, size: count }
   timed("depth_at and clusters_in, nested", 1000, n => {
-    point = n * 1000
-    check(map.depth_at(point) == point + 1, "a depth in a nest")
-    check(map.clusters_in(Span { start: point, end: point + count }) == [whole], "a nest")
+    point = n * 2000
+    check(map.depth_at(point) == n * 1000 + 1, "a depth in a nest")
+    check(map.clusters_in(Span { start: point, end: point + 2 * count }) == [whole], "a nest")
   })
 
-  for key in 0..1000 { map.add(count + key, count + key * 1000, 2 * count) }
+  for key in 0..1000 { map.add(count + key, 2 * count + key * 2000, 4 * count) }
   timed("keys_starting_in, 1000 among ends", 100, _ => {
     check(map.keys_starting_in(ends) == List.filled_by(1000, key => count + key), "a few keys")
   })
@@ -119,7 +113,7 @@ fn one_nest() {
 
 fn main() {
   scattered()
-  one_chain()
-  one_pile()
-  one_nest()
+  clusters_of_a_chain()
+  emptying_a_pile()
+  searches_in_a_nest()
 }

@@ -1,21 +1,10 @@
 // Checks views of huge clusters, and that each batch of them takes at most a second.
 import clusters { Peak, Placement, Span, SpanMap }
+import ./support/checks { check, timed }
+import ./support/shapes { Shape }
 
-fn check(is_true: Bool, what: Str) {
-  if not is_true { panic("wrong answer: {what}") }
-}
-
-// Goes by the fastest of several rounds, since a busy machine only ever adds time.
 fn check_in_a_second(what: Str, calls: Size, is_right: fn() -> Bool) {
-  var best = 1h
-  for _ in 0..3 {
-    start = Clock.monotonic()
-    for _ in 0..calls { check(is_right(), what) }
-    best = min(best, Clock.monotonic() - start)
-  }
-
-  Console.print("{what}, {calls.with_noun("time", "times")}: {best.ms()} ms")
-  if best > 1s { panic("too slow: {what}") }
+  if timed(what, calls, _ => check(is_right(), what), rounds: 3) > 1s { panic("too slow: {what}") }
 }
 
 fn span(start: Int, end: Int) -> Span<Int> { Span { start, end } }
@@ -29,7 +18,7 @@ const gene = -1
 fn reads_under_a_gene() {
   var map = SpanMap<Int, Int>.new()
   map.add(gene, 0, 2_000_000)
-  for i in 0..1_000_000 { map.add(i, 2 * i, 2 * i + 3) }
+  for i in 0..1_000_000 { Shape.chain.add(edit map, i, 1_000_000) }
   expected = [
     placed(map, gene, 0, 3),
     placed(map, 499_999, 1, 3),
@@ -58,30 +47,29 @@ fn reads_under_a_gene() {
   check(map.layout(span(0, 2_000_000)) == [expected[0]] + reads, "the layout of a million reads")
 }
 
-fn one_nest() {
-  var map = SpanMap<Int, Int>.new()
-  for i in 0..200_000 { map.add(i, i, 400_000 - i) }
+fn views_of_a_nest() {
+  var map = Shape.nested.map(200_000)
   expected = List.filled_by(200_000, i => placed(map, i, i, 200_000))
   check_in_a_second("a layout of 200,000 columns", 1, () => {
-    map.layout(span(200_000, 200_001)) == expected
+    map.layout(span(400_000, 400_002)) == expected
   })
 
   shifted = List.filled_by(200_000, i => placed(map, i, (i + 1) % 200_000, 200_000))
   check_in_a_second("a layout of 200,000 columns, with the last chosen", 1, () => {
-    map.layout_choosing(span(200_000, 200_001), 199_999) == shifted
+    map.layout_choosing(span(400_000, 400_002), 199_999) == shifted
   })
 
   check_in_a_second("a layout at the edge of a nest", 10_000, () => {
-    map.layout(span(399_998, 400_000)) == [placed(map, 0, 0, 2), placed(map, 1, 1, 2)]
+    map.layout(span(799_996, 800_000)) == [placed(map, 0, 0, 2), placed(map, 1, 1, 2)]
   })
 
   // Spans that were once long mustn't leave anything behind that a search would follow.
   for i in 1..200_000 {
-    if i % 2 == 0 { _ = map.remove(i) } else { map.resize(i, i, i + 1) }
+    if i % 2 == 0 { _ = map.remove(i) } else { map.resize(i, 2 * i, 2 * i + 2) }
   }
 
   check_in_a_second("a layout where a nest used to be", 10_000, () => {
-    map.layout(span(200_000, 200_001)) == [placed(map, 0, 0, 1)]
+    map.layout(span(400_000, 400_002)) == [placed(map, 0, 0, 1)]
   })
 }
 
@@ -99,9 +87,8 @@ fn two_crowds() {
 }
 
 // With the last link chosen, the lowest columns would put the one before it in a third.
-fn one_chain() {
-  var map = SpanMap<Int, Int>.new()
-  for i in 0..200_000 { map.add(i, 2 * i, 2 * i + 3) }
+fn swapping_along_a_chain() {
+  map = Shape.chain.map(200_000)
   expected = List.filled_by(200_000, i => placed(map, i, 1 - i % 2, 2))
   check_in_a_second("a layout that swaps the columns of 200,000 spans", 1, () => {
     map.layout_choosing(span(0, 400_000), 199_999) == expected
@@ -110,7 +97,7 @@ fn one_chain() {
 
 fn main() {
   reads_under_a_gene()
-  one_nest()
+  views_of_a_nest()
   two_crowds()
-  one_chain()
+  swapping_along_a_chain()
 }
