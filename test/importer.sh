@@ -17,7 +17,14 @@ stet add "$package" local/clusters > added 2>&1 || { cat added; exit 1; }
 grep 'calls of `panic`' added
 if grep -E 'unproved|may not terminate' added; then exit 1; fi
 
-cat > src/main.stet <<'END'
+# For Track's claims, the prover tries some of the package's before it does without them, which takes
+# two minutes for all these types. So they're only written if slow/importer.sh asks for them.
+mode=${1-}
+slow_claim() {
+  if [ "$mode" = all-claims ]; then echo "claim $1"; fi
+}
+
+cat > src/main.stet <<END
 import local/clusters { Span, SpanMap }
 
 data Version { major: Int, minor: Int }
@@ -33,10 +40,10 @@ fn columns(depth: Int) -> Int {
 
 // These claims are on a type that holds a map, and on the functions that make each call.
 type Track<P: Ordered + Copy + Owned> { map: SpanMap<Text, P>, edits: Int }
-  claim @edits >= 0
+  $(slow_claim '@edits >= 0')
 
-fn Track.lay_out(edit self, a: P, b: P, c: P, d: P) {
-  claim if succeeds { @edits == old @edits + 4 }
+fn Track.add_bridged_pair(edit self, a: P, b: P, c: P, d: P) {
+  $(slow_claim 'if succeeds { @edits == old @edits + 4 }')
 
   @map.add("left", a, b)
   @map.add("right", c, d)
@@ -46,7 +53,7 @@ fn Track.lay_out(edit self, a: P, b: P, c: P, d: P) {
 }
 
 fn Track.counts(self, b: P, c: P, window: Span<P>) -> List<Int> {
-  claim result.size == 6
+  $(slow_claim 'result.size == 6')
 
   [
     @map.size(),
@@ -59,7 +66,7 @@ fn Track.counts(self, b: P, c: P, window: Span<P>) -> List<Int> {
 }
 
 fn Track.view(self, b: P, window: Span<P>) -> List<Int> {
-  claim result.size == 5
+  $(slow_claim 'result.size == 5')
 
   [
     @map.keys_in(window).size,
@@ -71,7 +78,7 @@ fn Track.view(self, b: P, window: Span<P>) -> List<Int> {
 }
 
 fn Track.split(edit self, window: Span<P>) -> Text {
-  claim @edits == old @edits + 1
+  $(slow_claim '@edits == old @edits + 1')
 
   _ = @map.remove("bridge")
   @edits += 1
@@ -81,7 +88,7 @@ fn Track.split(edit self, window: Span<P>) -> Text {
 // Takes four points in ascending order.
 fn report<P: Ordered + Copy + Owned>(a: P, b: P, c: P, d: P) {
   var track = Track<P> { map: SpanMap.new(), edits: 0 }
-  track.lay_out(a, b, c, d)
+  track.add_bridged_pair(a, b, c, d)
   window = track.map.get("bridge") else panic("it was added")
   counts = track.counts(b, c, window)
   view = track.view(b, window)
@@ -102,13 +109,6 @@ fn main() {
   report(version(1, 9), version(1, 10), version(2, 0), version(2, 1))
 }
 END
-
-# For Track's claims, the prover tries some of the package's before it does without them, which takes
-# two minutes for all these types. So only slow/importer.sh keeps those, and `columns` keeps its own.
-if [ "${1-}" != all-claims ]; then
-  grep -vE '^  claim .*(@edits|result.size)' src/main.stet > fewer
-  mv fewer src/main.stet
-fi
 
 stet prove --thorough
 
