@@ -37,7 +37,7 @@ part proofs/choosing
 part proofs/preview
 part proofs/removal
 
-import ./tree { Endpoint, Tree, is_gap_for, is_ordered, is_peak, level_at }
+import ./tree { Endpoint, Tree, is_gap_for, is_ordered, is_highest_level, level_at }
 
 // The points from `start` up to `end`, including `start` but not `end`. So a span that ends where
 // another starts doesn't overlap it.

@@ -96,15 +96,15 @@ fn SpanMap.piece_between(self, first: Int, last: Int, opened: Int, closing: Int)
     describes_piece(@endpoints.items(), opened, closing, first, last, result)
   }
 
-  var depth = @endpoints.peak(max(first, opened), min(last, closing)) - 1
+  var depth = @endpoints.highest_between(max(first, opened), min(last, closing)) - 1
   var endpoint_count = last - first
   if first < opened {
-    depth = max(depth, @endpoints.peak(first, opened - 1))
+    depth = max(depth, @endpoints.highest_between(first, opened - 1))
     endpoint_count -= 1
   }
 
   if last > closing {
-    depth = max(depth, @endpoints.peak(closing + 1, last))
+    depth = max(depth, @endpoints.highest_between(closing + 1, last))
     endpoint_count -= 1
   }
 

@@ -186,7 +186,7 @@ fn SpanMap.cluster_between(self, first: Int, last: Int) -> Cluster<P> {
 
   Cluster {
     extent: @extent_between(first, last),
-    depth: @endpoints.peak(first, last),
+    depth: @endpoints.highest_between(first, last),
     size: (last - first) / 2,
   }
 }

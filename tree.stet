@@ -217,9 +217,9 @@ pub fn Tree.level(self, gap: Int) -> Int {
 }
 
 // Returns the highest level among the gaps from `first` to `last`, including both.
-pub fn Tree.peak(self, first: Int, last: Int) -> Int {
+pub fn Tree.highest_between(self, first: Int, last: Int) -> Int {
   require 0 <= first <= last <= @size
-  claim is_peak(@items(), first, last, result)
+  claim is_highest_level(@items(), first, last, result)
   claim -@size <= result <= @size
   decreases @height
 
@@ -228,9 +228,13 @@ pub fn Tree.peak(self, first: Int, last: Int) -> Int {
   node = @root else return 0
   if first == 0 and last == @size { return @highest_level }
   middle = node.right_gap()
-  if last < middle { return node.left.peak(first, last) }
-  on_right = node.right_level() + node.right.peak(max(first - middle, 0), last - middle)
-  if first >= middle { on_right } else { max(node.left.peak(first, middle - 1), on_right) }
+  if last < middle { return node.left.highest_between(first, last) }
+  on_right = node.right_level() + node.right.highest_between(max(first - middle, 0), last - middle)
+  if first >= middle {
+    on_right
+  } else {
+    max(node.left.highest_between(first, middle - 1), on_right)
+  }
 }
 
 // Finds the first gap at or after `gap` whose level is at most `limit`.
@@ -520,14 +524,15 @@ pub spec fn level_at<P: Ordered + Copy + Owned>(items: [Endpoint<P>], gap: Int) 
   items[..gap].sum(item => if item.is_start { 1 } else { -1 })
 }
 
-pub spec fn is_peak<P: Ordered + Copy + Owned>(
+// Whether a level is the highest among the gaps from `first` to `last`, including both.
+pub spec fn is_highest_level<P: Ordered + Copy + Owned>(
   items: [Endpoint<P>],
   first: Int,
   last: Int,
-  peak: Int,
+  level: Int,
 ) -> Bool {
   require 0 <= first, last <= items.size
 
-  (every gap in first..=last { level_at(items, gap) <= peak })
-    and any gap in first..=last { level_at(items, gap) == peak }
+  (every gap in first..=last { level_at(items, gap) <= level })
+    and any gap in first..=last { level_at(items, gap) == level }
 }

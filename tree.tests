@@ -59,7 +59,9 @@ test "a tree stays balanced as it grows and shrinks, in any order" {
   }
 }
 
-test "levels, peaks, dips and rises are what counting along the list gives" (steps: List<Step>) {
+test "levels, highest levels, dips and rises are what counting along the list gives" (
+  steps: List<Step>,
+) {
   (tree, model) = after(steps)
   levels = List.filled_by(model.size + 1, gap => {
     model[..gap].count(each => each.is_start) - model[..gap].count(each => not each.is_start)
@@ -67,7 +69,10 @@ test "levels, peaks, dips and rises are what counting along the list gives" (ste
 
   for gap, level in levels {
     expect tree.level(gap) == level
-    for last in gap..levels.size { expect tree.peak(gap, last) == levels[gap..last + 1].max() }
+    for last in gap..levels.size {
+      expect tree.highest_between(gap, last) == levels[gap..last + 1].max()
+    }
+
     for limit in -2..=2 {
       next = levels[gap..].find_where(other => other <= limit).map(offset => gap + offset)
       previous = levels[..gap + 1].find_last_where(other => other <= limit)

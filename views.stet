@@ -112,7 +112,7 @@ pub fn SpanMap.peak_in(self, window: Span<P>) -> Peak<P>? {
   (first, last) = (@gap_at(window.start), @gap_before_starts(window.end))
   proof if @is_valid() { gaps_are_in_order(@endpoints.items(), window, first, last) }
   if first > last { corrupt("the endpoints are in order") }
-  depth = @endpoints.peak(first, last)
+  depth = @endpoints.highest_between(first, last)
   proof if @is_valid() and depth == 0 {
     nothing_is_in_view(@endpoints.items(), @entries.values(), window, first, last)
   }
@@ -125,7 +125,7 @@ pub fn SpanMap.peak_in(self, window: Span<P>) -> Peak<P>? {
   end = if gap < last { @endpoints.get(gap).point } else { window.end }
   peak = Peak { depth, stretch: Span { start, end } }
   proof if @is_valid() {
-    summit_is_peak(@endpoints.items(), @entries.values(), window, first, last, gap, peak)
+    first_highest_is_peak(@endpoints.items(), @entries.values(), window, first, last, gap, peak)
   }
 
   peak

@@ -51,7 +51,7 @@ proof fn nothing_is_in_view<P: Ordered + Copy + Owned>(
   last: Int,
 ) {
   require is_index_of(items, entries), are_gaps_of(items, window, first, last)
-  require is_peak(items, first, last, 0)
+  require is_highest_level(items, first, last, 0)
   claim every entry in entries { not overlap(entry.span, window) } by {
     if overlap(entry.span, window) {
       point_has_gap(items, entries, window, first, last, max(entry.span.start, window.start))
@@ -59,9 +59,9 @@ proof fn nothing_is_in_view<P: Ordered + Copy + Owned>(
   }
 }
 
-// Whether a gap is the first of a window's that has the highest level, and a stretch runs across
-// it.
-spec fn is_summit<P: Ordered + Copy + Owned>(
+// Whether a gap is the first of a window's that has the highest level, and the peak's stretch
+// runs across it.
+spec fn is_first_highest<P: Ordered + Copy + Owned>(
   items: [Endpoint<P>],
   window: Span<P>,
   first: Int,
@@ -78,8 +78,8 @@ spec fn is_summit<P: Ordered + Copy + Owned>(
     and peak.stretch.end == (if gap < last { items[gap].point } else { window.end })
 }
 
-// The level rises into a summit and falls out of it, so it isn't partway through a point's ties.
-proof fn summit_is_a_depth<P: Ordered + Copy + Owned>(
+// The level rises into that gap and falls out of it, so it isn't partway through a point's ties.
+proof fn first_highest_is_a_depth<P: Ordered + Copy + Owned>(
   items: [Endpoint<P>],
   entries: [Entry<P>],
   window: Span<P>,
@@ -88,7 +88,7 @@ proof fn summit_is_a_depth<P: Ordered + Copy + Owned>(
   gap: Int,
   peak: Peak<P>,
 ) {
-  require is_index_of(items, entries), is_summit(items, window, first, last, gap, peak)
+  require is_index_of(items, entries), is_first_highest(items, window, first, last, gap, peak)
   claim gap == last or not items[gap].is_start
   claim window.start <= peak.stretch.start < peak.stretch.end <= window.end
   claim is_gap_for(items, Endpoint.after_starts(peak.stretch.start), gap)
@@ -100,7 +100,7 @@ proof fn summit_is_a_depth<P: Ordered + Copy + Owned>(
   if gap < last { level_steps(items, gap) }
 }
 
-proof fn summit_has_end<P: Ordered + Copy + Owned>(
+proof fn first_highest_has_end<P: Ordered + Copy + Owned>(
   items: [Endpoint<P>],
   entries: [Entry<P>],
   window: Span<P>,
@@ -109,14 +109,14 @@ proof fn summit_has_end<P: Ordered + Copy + Owned>(
   gap: Int,
   peak: Peak<P>,
 ) {
-  require is_index_of(items, entries), is_summit(items, window, first, last, gap, peak)
+  require is_index_of(items, entries), is_first_highest(items, window, first, last, gap, peak)
   claim lasts_until_an_end(entries, window, peak.stretch)
 
-  summit_is_a_depth(items, entries, window, first, last, gap, peak)
+  first_highest_is_a_depth(items, entries, window, first, last, gap, peak)
   has_both_ends(items, entries)
 }
 
-proof fn summit_is_peak<P: Ordered + Copy + Owned>(
+proof fn first_highest_is_peak<P: Ordered + Copy + Owned>(
   items: [Endpoint<P>],
   entries: [Entry<P>],
   window: Span<P>,
@@ -125,12 +125,12 @@ proof fn summit_is_peak<P: Ordered + Copy + Owned>(
   gap: Int,
   peak: Peak<P>,
 ) {
-  require is_index_of(items, entries), is_summit(items, window, first, last, gap, peak)
+  require is_index_of(items, entries), is_first_highest(items, window, first, last, gap, peak)
   claim is_peak_of(entries, window, peak)
   claim peak.depth == 0 or any entry in entries { is_in_view(entry.span, window) }
 
-  summit_is_a_depth(items, entries, window, first, last, gap, peak)
-  summit_has_end(items, entries, window, first, last, gap, peak)
+  first_highest_is_a_depth(items, entries, window, first, last, gap, peak)
+  first_highest_has_end(items, entries, window, first, last, gap, peak)
   level_is_depth(items, entries, peak.stretch.start, gap)
   prove every point: P {
     if covers(window, point) {

@@ -58,18 +58,18 @@ spec fn is_piece<P: Ordered + Copy + Owned>(
     and every gap in first + 1..last { level_without(items, opened, closing, gap) > 0 }
 }
 
-spec fn is_peak_without<P: Ordered + Copy + Owned>(
+spec fn is_highest_without<P: Ordered + Copy + Owned>(
   items: [Endpoint<P>],
   opened: Int,
   closing: Int,
   first: Int,
   last: Int,
-  peak: Int,
+  level: Int,
 ) -> Bool {
   require 0 <= first, last <= items.size
 
-  (every gap in first..=last { level_without(items, opened, closing, gap) <= peak })
-    and any gap in first..=last { level_without(items, opened, closing, gap) == peak }
+  (every gap in first..=last { level_without(items, opened, closing, gap) <= level })
+    and any gap in first..=last { level_without(items, opened, closing, gap) == level }
 }
 
 proof fn span_is_placed<P: Ordered + Copy + Owned>(
@@ -153,30 +153,30 @@ proof fn piece_is_run<P: Ordered + Copy + Owned>(
   }
 }
 
-proof fn piece_has_peak<P: Ordered + Copy + Owned>(
+proof fn piece_has_highest_level<P: Ordered + Copy + Owned>(
   items: [Endpoint<P>],
   entry: Entry<P>,
   opened: Int,
   closing: Int,
   first: Int,
   last: Int,
-  peak: Int,
+  level: Int,
 ) {
   require is_placed(items, entry, opened, closing), is_piece(items, opened, closing, first, last)
-  require is_peak_without(items, opened, closing, first, last, peak)
+  require is_highest_without(items, opened, closing, first, last, level)
 
   spec rest = items_without(items, opened, closing)
   spec from = gap_without(opened, closing, first)
   spec to = gap_without(opened, closing, last)
-  claim is_peak(rest, from, to, peak)
+  claim is_highest_level(rest, from, to, level)
 
-  prove every gap in from..=to { level_at(rest, gap) <= peak } by {
+  prove every gap in from..=to { level_at(rest, gap) <= level } by {
     level_is_lowered(items, entry, opened, closing, gap + Int(gap >= opened) + Int(gap >= closing))
   }
 
   prove every gap in first..=last {
-    if level_without(items, opened, closing, gap) == peak {
-      any other in from..=to { level_at(rest, other) == peak }
+    if level_without(items, opened, closing, gap) == level {
+      any other in from..=to { level_at(rest, other) == level }
     }
   }
 }
@@ -206,7 +206,7 @@ proof fn piece_is_cluster<P: Ordered + Copy + Owned>(
   spec to = gap_without(opened, closing, last)
   rest_is_indexed(items, entries, entry, opened, closing)
   piece_is_run(items, entry, opened, closing, first, last)
-  piece_has_peak(items, entry, opened, closing, first, last, piece.depth)
+  piece_has_highest_level(items, entry, opened, closing, first, last, piece.depth)
   run_is_cluster(rest, others, from, to, piece)
 }
 
@@ -221,7 +221,7 @@ spec fn describes_piece<P: Ordered + Copy + Owned>(
   require 0 <= first < last <= items.size
 
   piece.extent == extent_of(items, first, last)
-    and is_peak_without(items, opened, closing, first, last, piece.depth)
+    and is_highest_without(items, opened, closing, first, last, piece.depth)
     and piece.size == (gap_without(opened, closing, last) - gap_without(opened, closing, first)) / 2
 }
 

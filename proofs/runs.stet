@@ -139,9 +139,9 @@ proof fn run_has_extent<P: Ordered + Copy + Owned>(
   }
 }
 
-// A peak lies between a start and an end, which can't be at one point. So it's a real depth, and
-// not a count partway through the endpoints that tie at a point.
-proof fn peak_is_reached<P: Ordered + Copy + Owned>(
+// The highest level lies between a start and an end, which can't be at one point. So it's a real
+// depth, and not a count partway through the endpoints that tie at a point.
+proof fn highest_level_is_reached<P: Ordered + Copy + Owned>(
   items: [Endpoint<P>],
   entries: [Entry<P>],
   first: Int,
@@ -158,7 +158,7 @@ proof fn peak_is_reached<P: Ordered + Copy + Owned>(
   level_steps(items, gap)
   spec point = items[gap - 1].point
 
-  // The level rises into the peak and falls out of it, and a start never precedes an end it ties.
+  // The level rises into the gap and falls out of it, and a start never precedes an end it ties.
   prove items[gap - 1].is_start and not items[gap].is_start and point < items[gap].point
   level_is_depth(items, entries, point, gap)
 }
@@ -172,7 +172,7 @@ proof fn run_has_depth<P: Ordered + Copy + Owned>(
 ) {
   require is_index_of(items, entries),
     is_run(items, first, last),
-    is_peak(items, first, last, depth)
+    is_highest_level(items, first, last, depth)
 
   spec extent = extent_of(items, first, last)
   claim is_depth(entries, extent, depth)
@@ -182,7 +182,7 @@ proof fn run_has_depth<P: Ordered + Copy + Owned>(
       any point: P { covers(extent, point) and open_at(entries, point) == depth }
     }
   } by {
-    peak_is_reached(items, entries, first, last, gap)
+    highest_level_is_reached(items, entries, first, last, gap)
   }
 
   prove every point: P {
@@ -231,7 +231,7 @@ proof fn run_is_cluster<P: Ordered + Copy + Owned>(
 ) {
   require is_index_of(items, entries), is_run(items, first, last)
   require cluster.extent == extent_of(items, first, last),
-    is_peak(items, first, last, cluster.depth),
+    is_highest_level(items, first, last, cluster.depth),
     cluster.size == (last - first) / 2
   claim is_cluster(entries, cluster)
 

@@ -63,7 +63,7 @@ proof fn levels_split<P: Ordered + Copy + Owned>(tree: Tree<P>) {
 
 proof fn totals_are_right<P: Ordered + Copy + Owned>(tree: Tree<P>) {
   claim every gap in 0..=tree.size { tree.lowest_level <= level_at(tree.items(), gap) }
-  claim is_peak(tree.items(), 0, tree.size, tree.highest_level)
+  claim is_highest_level(tree.items(), 0, tree.size, tree.highest_level)
 
   if tree.root is some(node) {
     totals_are_right(node.left)
