@@ -15,21 +15,33 @@ const max_height = 113
 pub fn too_many() -> never { panic("a count has passed 2^56") }
 
 // One end of a span. Endpoints are ordered by their fields, so at any one point the ends come
-// before the starts, which is what keeps spans that merely touch apart. The serial number
-// identifies the span, and breaks ties. `span_end` lets a search tell, from a span's start, whether
-// it's still open at some later point.
-pub data Endpoint<P: Ordered + Copy + Owned> { point: P, is_start: Bool, serial: Int, span_end: P }
+// before the starts, which is what keeps spans that merely touch apart.
+pub data Endpoint<P: Ordered + Copy + Owned> {
+  point: P,
+  is_start: Bool,
+  serial: Int,  // This identifies the span and breaks ties, so `span_end` never decides the order.
+
+  // Where the span ends, which lets a search tell from a start whether it's still open at a later
+  // point. Only a start's is ever used. An end or a bound repeats its `point` here, since a P has
+  // no default value.
+  span_end: P,
+}
 
 Endpoint is Ordered
 
-// A bound to search for, which comes between the ends at a point and the starts there.
+// A *bound* is an Endpoint that's only searched for, and never stored. It poses as a start, with a
+// serial that no span can have, since theirs run from 0 up to 2^56.
+const before_every_serial = -1
+const after_every_serial = Int.max_value()
+
+// The bound that comes between the ends at a point and the starts there.
 pub fn Endpoint.before_starts(point: P) -> Endpoint<P> {
-  Endpoint { point, is_start: true, serial: -1, span_end: point }
+  Endpoint { point, is_start: true, serial: before_every_serial, span_end: point }
 }
 
-// A bound to search for, which comes after all the endpoints at a point.
+// The bound that comes after all the endpoints at a point.
 pub fn Endpoint.after_starts(point: P) -> Endpoint<P> {
-  Endpoint { point, is_start: true, serial: Int.max_value(), span_end: point }
+  Endpoint { point, is_start: true, serial: after_every_serial, span_end: point }
 }
 
 fn Endpoint.level_change(self) -> Int {
@@ -39,7 +51,8 @@ fn Endpoint.level_change(self) -> Int {
 // Whether this is the start of a span that ends after a point.
 pub fn Endpoint.opens_past(self, point: P) -> Bool { @is_start and point < @span_end }
 
-// Whether this is the start of a span that ends at or after `latest_end`.
+// Whether this is the start of a span that ends at or after `latest_end`. If that is none, any
+// start will do.
 fn Endpoint.ends_last(self, latest_end: read P?) -> Bool {
   @is_start and not is_after(latest_end, @span_end)
 }
@@ -53,7 +66,7 @@ pub type Tree<P: Ordered + Copy + Owned> {
   last_level: Int,
   lowest_level: Int,
   highest_level: Int,
-  latest_end: P?,  // The latest end of the spans that start in this tree.
+  latest_end: P?,  // The latest end of the spans that start in this tree, or none if none does.
 }
   // These are what keep each index in range, and each sum from overflowing.
   where match root {
@@ -96,11 +109,14 @@ fn Node.latest_end(self) -> P? {
   sides
 }
 
+// The later of two latest ends. None means that there are no spans, so it loses to any point.
 fn later<P: Ordered>(a: P?, b: P?) -> read P? {
   if b is some(point) and not is_after(a, point) { return point }
   try a
 }
 
+// Whether a latest end is after a point. None means that there are no spans, so it's after no
+// point.
 fn is_after<P: Ordered>(end: read P?, point: P) -> Bool { end is some(latest) and point < latest }
 
 pub fn Tree.empty() -> Tree<P> {
@@ -306,7 +322,7 @@ pub fn Tree.insert(edit self, take endpoint: Endpoint<P>) {
 
   // Without the steps about latest ends, this needs the prover's longer search.
   proof if @knows_ends() { latest_end_after_insert(before, @latest_end, gap, endpoint) }
-  var (root, latest_end) = @take_apart()
+  var Tree { root, latest_end, .. } = @detach()
   if endpoint.ends_last(latest_end) { latest_end = endpoint.span_end }
   var node = (take root) else {
     self = Tree.of(latest_end, Box.of(Node { left: Tree.empty(), endpoint, right: Tree.empty() }))
@@ -340,11 +356,11 @@ pub fn Tree.remove(edit self, index: Int) -> Endpoint<P> {
   decreases @height
 
   proof if @knows_ends() { latest_end_after_remove(before, @latest_end, index) }
-  var (root, latest_end) = @take_apart()
+  var Tree { root, latest_end, .. } = @detach()
   var node = (take root) else panic("the index is less than the tree's size")
   prove node.height_difference() <= 1 and node.taller_side() == old @height - 1
   if index == node.left.size and node.right.size == 0 {
-    self = node.left.take_all()
+    self = node.left.detach()
     return take node.endpoint
   }
 
@@ -369,18 +385,14 @@ pub fn Tree.remove(edit self, index: Int) -> Endpoint<P> {
   removed
 }
 
-inline fn Tree.take_all(edit self) -> Tree<P> { replace(edit self, Tree.empty()) }
+// Moves the whole tree out, and leaves an empty one in its place.
+//
+// Every change takes a tree's parts from what this returns, and then builds a new tree. If it
+// edited a Tree's field in place, each user with a claim would have to prove that change again for
+// their own points.
+inline fn Tree.detach(edit self) -> Tree<P> { replace(edit self, Tree.empty()) }
 
-inline fn Tree.take_root(edit self) -> Box<Node<P>>? { @take_all().root }
-
-// Takes the root and the latest end together. If a change edited a Tree's field in place, each user
-// with a claim would have to prove that change again for their own points.
-inline fn Tree.take_apart(edit self) -> (Box<Node<P>>?, P?) {
-  Tree { root, latest_end, .. } = @take_all()
-  (root, latest_end)
-}
-
-// Puts back the root that was taken, once one of its sides has gained or lost an endpoint.
+// Puts back the root that was detached, once one of its sides has gained or lost an endpoint.
 inline fn Tree.put_root(edit self, take latest_end: P?, take node: Box<Node<P>>) {
   if node.height_difference() > 2 { panic("one endpoint moves a side's height by at most 1") }
   self = rebalanced(latest_end, node)
@@ -401,9 +413,9 @@ fn rebalanced<P: Ordered + Copy + Owned>(take latest_end: P?, take node: Box<Nod
   claim if (old node).height_difference() <= 1 { result.height == taller + 1 }
 
   if node.left.height > node.right.height + 1 {
-    var child = node.left.take_root() else panic("the taller side isn't empty")
+    var child = node.left.detach().root else panic("the taller side isn't empty")
     if child.right.height > child.left.height {
-      grandchild = child.right.take_root() else panic("the taller side isn't empty")
+      grandchild = child.right.detach().root else panic("the taller side isn't empty")
       child = rotate_left(child, grandchild)
     }
 
@@ -411,9 +423,9 @@ fn rebalanced<P: Ordered + Copy + Owned>(take latest_end: P?, take node: Box<Nod
   }
 
   if node.right.height > node.left.height + 1 {
-    var child = node.right.take_root() else panic("the taller side isn't empty")
+    var child = node.right.detach().root else panic("the taller side isn't empty")
     if child.left.height > child.right.height {
-      grandchild = child.left.take_root() else panic("the taller side isn't empty")
+      grandchild = child.left.detach().root else panic("the taller side isn't empty")
       child = rotate_right(child, grandchild)
     }
 
@@ -428,7 +440,7 @@ inline fn rotate_left<P: Ordered + Copy + Owned>(
   take parent: Box<Node<P>>,
   take child: Box<Node<P>>,
 ) -> Box<Node<P>> {
-  parent.right = child.left.take_all()
+  parent.right = child.left.detach()
   child.left = Tree.of(parent.latest_end(), parent)
   child
 }
@@ -438,7 +450,7 @@ inline fn rotate_right<P: Ordered + Copy + Owned>(
   take parent: Box<Node<P>>,
   take child: Box<Node<P>>,
 ) -> Box<Node<P>> {
-  parent.left = child.right.take_all()
+  parent.left = child.right.detach()
   child.right = Tree.of(parent.latest_end(), parent)
   child
 }
