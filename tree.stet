@@ -49,7 +49,7 @@ fn Endpoint.level_change(self) -> Int {
 }
 
 // Whether this is the start of a span that ends after a point.
-pub fn Endpoint.opens_past(self, point: P) -> Bool { @is_start and point < @span_end }
+pub fn Endpoint.is_start_ending_after(self, point: P) -> Bool { @is_start and point < @span_end }
 
 // Whether this is the start of a span that ends at or after `latest_end`. If that is none, any
 // start will do.
@@ -196,13 +196,16 @@ pub fn Tree.collect_ending_after(self, gap: Int, point: P, edit serials: List<In
 
   decreases @height
 
-  proof if @knows_ends() { has_no_late_ends(@items(), @latest_end, gap, point) }
+  proof if @knows_ends() { has_none_ending_after(@items(), @latest_end, gap, point) }
   if gap <= 0 or not is_after(@latest_end, point) { return }
   node = @root else return
   middle = node.right_gap()
-  proof late_ends_split(node.left.items(), node.endpoint, node.right.items(), gap, point)
+  proof starts_ending_after_split(node.left.items(), node.endpoint, node.right.items(), gap, point)
   node.left.collect_ending_after(gap, point, edit serials)
-  if middle <= gap and node.endpoint.opens_past(point) { serials.push(node.endpoint.serial) }
+  if middle <= gap and node.endpoint.is_start_ending_after(point) {
+    serials.push(node.endpoint.serial)
+  }
+
   node.right.collect_ending_after(gap - middle, point, edit serials)
 }
 
@@ -486,7 +489,7 @@ spec fn is_latest_end<P: Ordered + Copy + Owned>(items: [Endpoint<P>], latest_en
   match latest_end {
     none => every item in items { not item.is_start }
     some(end) => (any item in items { item.is_start and item.span_end == end })
-      and every item in items { not item.opens_past(end) }
+      and every item in items { not item.is_start_ending_after(end) }
   }
 }
 
@@ -513,6 +516,8 @@ pub spec fn starts_between<P: Ordered + Copy + Owned>(
 ) -> [Endpoint<P>] {
   opaque
 
+  claim if is_ordered(items) { is_ordered(result) }
+
   (from, to) = (max(first, 0), min(last, items.size))
   if from < to { items[from..to].filter(item => item.is_start) } else { [] }
 }
@@ -525,7 +530,9 @@ pub spec fn starts_ending_after<P: Ordered + Copy + Owned>(
 ) -> [Endpoint<P>] {
   opaque
 
-  items[..min(max(gap, 0), items.size)].filter(item => item.opens_past(point))
+  claim if is_ordered(items) { is_ordered(result) }
+
+  items[..min(max(gap, 0), items.size)].filter(item => item.is_start_ending_after(point))
 }
 
 pub spec fn level_at<P: Ordered + Copy + Owned>(items: [Endpoint<P>], gap: Int) -> Int {

@@ -18,19 +18,18 @@ pub fn SpanMap.keys_starting_in(self, window: Span<P>) -> List<K> {
     every key in result { @get(key) is some(span) and covers(window, span.start) }
   }
 
-  claim if @is_valid() {
-    every j in 0..result.size {
-      every i in 0..j {
-        result[i] != result[j] and @is_listed_before(result[i], result[j])
-      }
-    }
-  }
+  claim if @is_valid() { @are_in_order(result) }
 
   if not is_span(window.start, window.end) { return [] }
   var serials = List<Int>()
-  (first, last) = (@gap_before_starts(window.start), @gap_before_starts(window.end))
+  (low, high) = (Endpoint.before_starts(window.start), Endpoint.before_starts(window.end))
+  (first, last) = (@endpoints.count_before(low), @endpoints.count_before(high))
   @endpoints.collect_starts(first, last, edit serials)
-  proof if @is_valid() { starts_name_keys(self, window, first, last) }
+  proof if @is_valid() {
+    spec starts = tree.starts_between(@endpoints.items(), first, last)
+    starts_name_keys(self, starts, start => low <= start < high)
+  }
+
   @keys_of(serials)
 }
 
@@ -89,7 +88,11 @@ fn SpanMap.keys_ending_after(self, bound: Endpoint<P>, point: P) -> List<K> {
   gap = @endpoints.count_before(bound)
   var serials = List<Int>()
   @endpoints.collect_ending_after(gap, point, edit serials)
-  proof if @is_valid() { late_ends_name_keys(self, bound, gap, point) }
+  proof if @is_valid() {
+    spec starts = tree.starts_ending_after(@endpoints.items(), gap, point)
+    starts_name_keys(self, starts, start => start < bound and point < start.span_end)
+  }
+
   @keys_of(serials)
 }
 

@@ -148,7 +148,7 @@ proof fn latest_end_after_remove<P: Ordered + Copy + Owned>(
     or is_latest_end(items[..index] + items[index + 1..], latest_end)
 }
 
-proof fn has_no_late_ends<P: Ordered + Copy + Owned>(
+proof fn has_none_ending_after<P: Ordered + Copy + Owned>(
   items: [Endpoint<P>],
   latest_end: P?,
   gap: Int,
@@ -162,7 +162,7 @@ proof fn has_no_late_ends<P: Ordered + Copy + Owned>(
 
 // The spans that end after a point are the left side's, then the middle one if it does, and then
 // the right side's.
-proof fn late_ends_split<P: Ordered + Copy + Owned>(
+proof fn starts_ending_after_split<P: Ordered + Copy + Owned>(
   left: [Endpoint<P>],
   middle: Endpoint<P>,
   right: [Endpoint<P>],
@@ -171,7 +171,7 @@ proof fn late_ends_split<P: Ordered + Copy + Owned>(
 ) {
   claim starts_ending_after(left + [middle] + right, gap, point)
     == starts_ending_after(left, gap, point)
-      + (if left.size < gap and middle.opens_past(point) { [middle] } else { [] })
+      + (if left.size < gap and middle.is_start_ending_after(point) { [middle] } else { [] })
       + starts_ending_after(right, gap - left.size - 1, point)
 }
 
