@@ -17,75 +17,55 @@ pub fn SpanMap.preview_removal(self, key: K) -> List<Cluster<P>>? {
   }
 
   entry = try @entries.get(key)
-
-  // The span is open from the gap `opened` to the gap `closing`, so those levels would fall by 1.
-  opened = @endpoints.count_before(entry.opening()) + 1
-  closing = @endpoints.count_before(entry.closing())
-  spec items = @endpoints.items()
-  spec entries = @entries.values()
-  spec others = without(entries, entry)
-  spec is_valid = @is_valid()
-  proof if is_valid { span_is_placed(items, entries, entry, opened, closing) }
-  if not opened <= closing < @endpoints.size {
-    corrupt("a span's endpoints are in the tree, in order")
-  }
-
+  (opened, closing) = @gaps_inside(entry)
   (first, last) = @run_around(closing)
+  spec removal = Removal { entry, opened, closing, first, last }
 
-  // If one of the span's own endpoints is at the cluster's edge, that edge would move in.
+  // A piece runs between the gaps `from` and `to`. Each begins before the span ends, and none
+  // begins with the span's own start.
   var from = if opened == first + 1 { opened } else { first }, pieces = List<Cluster<P>>()
-  end = if closing == last - 1 { closing } else { last }
-  spec begin = from
-  proof if is_valid {
-    others_start_inside(items, entries, entry, opened, closing, first, last, from, end)
-  }
-
-  while from < end {
-    decreases end - from
-    invariant begin <= from <= end
-    invariant from == end or from <= closing
-    invariant if is_valid and from < end {
-      from < closing and from != opened - 1 and level_without(items, opened, closing, from) == 0
-    }
-
-    // The pieces so far are real clusters.
-    invariant if is_valid { are_clusters_in_order(others, pieces) }
-    invariant if is_valid {
-      every piece in pieces {
-        begin < from
-          and items[first].point <= piece.extent.start
-          and piece.extent.end <= items[from - 1].point
-      }
-    }
-
-    // They hold each other span that starts before `from`.
-    invariant if is_valid and begin < from {
-      every other in others {
-        if is_in_run(items, other.opening(), begin, from) { is_in_one(other.span, pieces) }
-      }
-    }
+  proof if @is_valid() { preview_begins(self, removal, from) }
+  while from < closing {
+    decreases last - from
+    invariant first <= from <= @endpoints.size
+    invariant if @is_valid() { @has_previewed(removal, from, pieces) }
 
     // The cluster would break at each gap where this span is the only one that's open.
     dip = @endpoints.next_dip(max(from + 1, opened), 1) else corrupt("the cluster ends at level 0")
-    to = if dip <= closing { dip } else { end }
+    to = if dip <= closing { dip } else { last }
     piece = @piece_between(from, to, opened, closing)
-    proof if is_valid {
-      piece_is_cluster(items, entries, entry, opened, closing, from, to, piece)
-      has_both_ends(items, entries)
-      pieces_hold_more(items, entries, entry, begin, from, to, pieces, piece)
-
-      // Without these, tuple points need the prover's longer search.
-      prove items[first].point <= piece.extent.start and piece.extent.end <= items[to - 1].point
-      prove if begin < from { items[from - 1].point <= items[to - 1].point }
-      prove every earlier in pieces { earlier.extent.end <= piece.extent.start }
-      prove are_clusters_in_order(others, pieces + [piece])
-    }
-
+    proof if @is_valid() { preview_goes_on(self, removal, from, to, pieces, piece) }
     pieces.push(piece)
     from = to
   }
 
+  proof if @is_valid() { preview_ends(self, removal, from, pieces) }
   pieces
+}
+
+// The gap just after a span's start, and the gap just before its end. If it were removed, the level
+// would fall by 1 at both of those, and at each gap between them.
+fn SpanMap.gaps_inside(self, entry: Entry<P>) -> (Int, Int) {
+  spec items = @endpoints.items()
+  spec is_stored = @is_valid() and @entries.values().has(entry)
+  claim 0 < result.0 <= result.1 < @endpoints.size
+  claim before corrupt(_) { not is_stored }
+  claim result.1 == @endpoints.count_before(entry.closing())
+  claim if is_stored {
+    is_placed(items, entry, result.0, result.1) and level_at(items, result.1) > 0
+  }
+
+  opened = @endpoints.count_before(entry.opening()) + 1
+  closing = @endpoints.count_before(entry.closing())
+  proof if is_stored {
+    span_is_placed(items, @entries.values(), entry, opened, closing)
+  }
+
+  if not opened <= closing < @endpoints.size {
+    corrupt("a span's endpoints are in the tree, in order")
+  }
+
+  (opened, closing)
 }
 
 // What a run would be as a cluster, without the span that's open from `opened` to `closing`.

@@ -225,83 +225,146 @@ spec fn describes_piece<P: Ordered + Copy + Owned>(
     and piece.size == (gap_without(opened, closing, last) - gap_without(opened, closing, first)) / 2
 }
 
-// The other spans of a cluster start in its run, and not at either of this span's endpoints.
-proof fn others_start_inside<P: Ordered + Copy + Owned>(
-  items: [Endpoint<P>],
-  entries: [Entry<P>],
+// A span that's to be removed, the gaps just inside its endpoints, and those around its cluster.
+spec data Removal<P: Ordered + Copy + Owned> {
   entry: Entry<P>,
   opened: Int,
   closing: Int,
   first: Int,
   last: Int,
-  from: Int,
-  end: Int,
-) {
-  require is_index_of(items, entries),
-    entries.has(entry),
-    is_placed(items, entry, opened, closing),
-    is_run(items, first, last)
-  require first < opened, closing < last
-  require from == if opened == first + 1 { opened } else { first }
-  require end == if closing == last - 1 { closing } else { last }
-  claim every other in without(entries, entry) {
-    if is_within(other.span, extent_of(items, first, last)) {
-      from < end and is_in_run(items, other.opening(), from, end)
-    }
-  } by {
-    run_holds_span(items, entries, first, last, other)
-    rest_is_indexed(items, entries, entry, opened, closing)
-    has_both_ends(items_without(items, opened, closing), without(entries, entry))
-    if is_within(other.span, extent_of(items, first, last)) {
-      stays_in_run(items, other.opening(), opened, closing, first, last, from, end)
-    }
-  }
 }
 
-// An endpoint of a run that's neither of a span's own is still inside once the run's edges move in.
-proof fn stays_in_run<P: Ordered + Copy + Owned>(
+spec fn SpanMap.is_located(self, removal: Removal<P>) -> Bool {
+  Removal { entry, opened, closing, first, last } = removal
+  is_index_of(@endpoints.items(), @entries.values())
+    and @entries.values().has(entry)
+    and is_placed(@endpoints.items(), entry, opened, closing)
+    and is_run(@endpoints.items(), first, last)
+    and first < closing < last
+}
+
+// Whether the pieces are clusters of the other spans, lie between the gaps `first` and `last`, and
+// hold each of those spans that starts there.
+spec fn are_pieces_between<P: Ordered + Copy + Owned>(
   items: [Endpoint<P>],
-  endpoint: Endpoint<P>,
-  opened: Int,
-  closing: Int,
+  others: [Entry<P>],
   first: Int,
   last: Int,
-  from: Int,
-  end: Int,
-) {
-  require is_ordered(items), 0 <= first < opened <= closing < last <= items.size
-  require items_without(items, opened, closing).has(endpoint),
-    is_in_run(items, endpoint, first, last)
-  require from == if opened == first + 1 { opened } else { first }
-  require end == if closing == last - 1 { closing } else { last }
-  claim from < end and is_in_run(items, endpoint, from, end)
+  pieces: [Cluster<P>],
+) -> Bool {
+  opaque
+
+  require 0 <= first <= last <= items.size
+
+  are_clusters_in_order(others, pieces)
+    and (every piece in pieces {
+      first < last and is_within(piece.extent, extent_of(items, first, last))
+    })
+    and every other in others {
+      if first < last and is_in_run(items, other.opening(), first, last) {
+        is_in_one(other.span, pieces)
+      }
+    }
 }
 
-// Once a piece is added, the pieces hold each other span that starts before its end.
-proof fn pieces_hold_more<P: Ordered + Copy + Owned>(
-  items: [Endpoint<P>],
-  entries: [Entry<P>],
-  entry: Entry<P>,
-  begin: Int,
+// Whether the pieces are right up to the gap `from`, where either another begins or none is left.
+spec fn SpanMap.has_previewed(self, removal: Removal<P>, from: Int, pieces: [Cluster<P>]) -> Bool {
+  Removal { entry, opened, closing, first, last } = removal
+  items = @endpoints.items()
+  0 <= first <= from <= last <= items.size
+    and are_pieces_between(items, without(@entries.values(), entry), first, from, pieces)
+    and if from < closing {
+      from != opened - 1 and level_without(items, opened, closing, from) == 0
+    } else {
+      from >= last - 1
+    }
+}
+
+// At most the span's own start comes before the first piece, so no other span starts there.
+proof fn preview_begins<K: Key + Copy + Owned, P: Ordered + Copy + Owned>(
+  map: SpanMap<K, P>,
+  removal: Removal<P>,
+  from: Int,
+) {
+  spec items = map.endpoints.items()
+
+  require map.is_located(removal)
+  require from == if removal.opened == removal.first + 1 { removal.opened } else { removal.first }
+
+  claim map.has_previewed(removal, from, [])
+
+  span_is_placed(items, map.entries.values(), removal.entry, removal.opened, removal.closing)
+  rest_is_indexed(items, map.entries.values(), removal.entry, removal.opened, removal.closing)
+}
+
+proof fn preview_goes_on<K: Key + Copy + Owned, P: Ordered + Copy + Owned>(
+  map: SpanMap<K, P>,
+  removal: Removal<P>,
   from: Int,
   to: Int,
   pieces: [Cluster<P>],
   piece: Cluster<P>,
 ) {
-  spec others = without(entries, entry)
+  spec items = map.endpoints.items()
+  spec entries = map.entries.values()
+  spec opened = removal.opened
+  spec closing = removal.closing
 
-  require is_index_of(items, entries), 0 <= begin <= from < to <= items.size
-  require if begin < from {
-    every other in others {
-      if is_in_run(items, other.opening(), begin, from) { is_in_one(other.span, pieces) }
-    }
-  }
+  require map.is_located(removal), map.has_previewed(removal, from, pieces)
+  require is_piece(items, opened, closing, from, to)
+  require describes_piece(items, opened, closing, from, to, piece)
+  require to <= closing or to == removal.last
 
+  claim map.has_previewed(removal, to, pieces + [piece])
+
+  has_both_ends(items, entries)
+  piece_is_cluster(items, entries, removal.entry, opened, closing, from, to, piece)
+  pieces_hold_more(items, without(entries, removal.entry), removal.first, from, to, pieces, piece)
+}
+
+// Once a piece is added, the pieces hold each other span that starts before its end.
+proof fn pieces_hold_more<P: Ordered + Copy + Owned>(
+  items: [Endpoint<P>],
+  others: [Entry<P>],
+  first: Int,
+  from: Int,
+  to: Int,
+  pieces: [Cluster<P>],
+  piece: Cluster<P>,
+) {
+  require is_ordered(items), 0 <= first <= from < to <= items.size
+  require every other in others { items.has(other.opening()) }
+  require are_pieces_between(items, others, first, from, pieces)
+  require is_cluster(others, piece), piece.extent == extent_of(items, from, to)
   require every other in others {
     if is_in_run(items, other.opening(), from, to) { is_within(other.span, piece.extent) }
   }
 
-  claim every other in others {
-    if is_in_run(items, other.opening(), begin, to) { is_in_one(other.span, pieces + [piece]) }
+  claim are_pieces_between(items, others, first, to, pieces + [piece])
+}
+
+// At most the span's own end is left after the last piece, so no other span starts there.
+proof fn preview_ends<K: Key + Copy + Owned, P: Ordered + Copy + Owned>(
+  map: SpanMap<K, P>,
+  removal: Removal<P>,
+  from: Int,
+  pieces: [Cluster<P>],
+) {
+  spec items = map.endpoints.items()
+  spec entries = map.entries.values()
+  spec others = without(entries, removal.entry)
+  spec extent = extent_of(items, removal.first, removal.last)
+
+  require map.is_located(removal), map.has_previewed(removal, from, pieces), from >= removal.closing
+
+  claim are_pieces_of(others, extent, pieces)
+
+  has_both_ends(items, entries)
+  prove every other in others {
+    if is_within(other.span, extent) {
+      removal.first < from and is_in_run(items, other.opening(), removal.first, from)
+    }
+  } by {
+    run_holds_span(items, entries, removal.first, removal.last, other)
   }
 }
