@@ -13,28 +13,24 @@ pub fn SpanMap.layout(self, window: Span<P>) -> List<Placement<K, P>> {
     every each in result { @get(each.key) == each.span }
   }
 
-  claim if @is_valid() {
-    every at in 0..result.size { has_lowest_column(result, at) }
-  }
-
+  claim if @is_valid() { are_lowest(result, none) }
   claim if @is_valid() { has_column_counts(@entries.values(), window, result) }
 
   keys = @keys_in(window)
-  spans = keys.map(key => @get(key) else corrupt("each key in view has a span"))
-  prove if @is_valid() { are_by_start(spans) }
-  slots = assign_columns(spans)
-  counts = column_counts(slots)
-  placements = List.filled_by(keys.size, at => Placement {
-    key: keys[at],
-    span: slots[at].span,
-    column: slots[at].column,
-    column_count: counts[at],
+  var placements = keys.map(key => Placement {
+    key,
+    span: @get(key) else corrupt("each key in view has a span"),
+    column: 0,
+    column_count: 0,
   })
 
+  prove if @is_valid() { is_by_start(placements) }
+  assign_columns(edit placements, none)
+  counts = column_counts(placements)
+  set_counts(edit placements, counts)
   proof if @is_valid() {
-    layout_is_lowest(placements, slots)
-    keys_show_view(self, window, keys, slots)
-    layout_is_counted(@entries.values(), window, placements, slots, counts)
+    keys_show_view(self, window, keys, placements)
+    layout_is_counted(@entries.values(), window, placements, counts)
   }
 
   placements
@@ -83,113 +79,6 @@ pub fn SpanMap.layout_choosing(self, window: Span<P>, chosen: K?) -> List<Placem
   placements
 }
 
-// A span, and the column that it was given.
-type Slot<P: Ordered + Copy + Owned> { span: Span<P>, column: Size }
-
-// Each column that a sweep has used is either held by a span, or free again. Both kinds are kept in
-// heaps, so a span takes O(log n) time however many are open.
-type Columns<P: Ordered + Copy + Owned> { held: Heap<Slot<P>>, free: Heap<Size> }
-
-fn ends_sooner<P: Ordered + Copy + Owned>(a: Slot<P>, b: Slot<P>) -> Bool {
-  a.span.end < b.span.end
-}
-
-fn is_lower(a: Size, b: Size) -> Bool { a < b }
-
-// Frees the columns of the spans that end at or before a point.
-fn Columns.release(edit self, point: P) {
-  spec before = (old self).held.items()
-  claim if (old self).is_valid() {
-    @is_valid()
-      and @follows(before, point)
-      and every slot in @held.items() { point < slot.span.end }
-  }
-
-  while @held.peek() is some(first) and first.span.end <= point {
-    decreases @held.size
-    invariant if (old self).is_valid() { @is_valid() }
-    invariant if (old self).is_valid() { @follows(before, point) }
-
-    @free.push(first.column, is_lower)
-    @held.pop(ends_sooner)
-  }
-
-  proof heap_root_is_minimum(@held.items(), ends_sooner)
-}
-
-// Gives a span the lowest column that isn't held.
-fn Columns.hold(edit self, span: Span<P>) -> Slot<P> {
-  spec before = (old self).held.items()
-  claim identical(result.span, span) and is_permutation(@held.items(), before + [result])
-  claim if (old self).is_valid() { @is_valid() }
-  claim if (old self).is_valid() {
-    (every slot in before { slot.column != result.column }) and every column in 0..result.column {
-      any slot in before { slot.column == column }
-    }
-  }
-
-  slot = Slot { span, column: @free.pop(is_lower) else @held.size }
-  proof if (old self).is_valid() { lower_columns_are_held(old self, slot.column) }
-  @held.push(slot, ends_sooner)
-  slot
-}
-
-// Gives each span the lowest column that isn't held by an earlier one that overlaps it.
-fn assign_columns<P: Ordered + Copy + Owned>(spans: [Span<P>]) -> List<Slot<P>> {
-  claim result.size == spans.size
-  claim every at in 0..spans.size { identical(result[at].span, spans[at]) }
-  claim if are_by_start(spans) { are_lowest(result) }
-
-  var columns = Columns<P> { held: Heap(), free: Heap() }, slots = List<Slot<P>>()
-  for at, span in spans {
-    invariant slots.size == at
-    invariant every i in 0..at { identical(slots[i].span, spans[i]) }
-    invariant if are_by_start(spans) { columns.is_valid() and are_lowest(slots) }
-    invariant if are_by_start(spans) and at < spans.size { columns.follows(slots, spans[at].start) }
-
-    columns.release(span.start)
-    prove if are_by_start(spans) { columns.follows(slots, span.start) }
-    prove if are_by_start(spans) {
-      every held in columns.held.items() { overlap(held.span, span) }
-    }
-
-    slot = columns.hold(span)
-    prove if are_by_start(spans) { is_lowest(slots, slot) }
-    slots.push(slot)
-  }
-
-  slots
-}
-
-// The number of columns that each slot's cluster takes. A cluster's spans in view are connected
-// without the help of those that aren't, so it ends where all the slots so far have ended.
-fn column_counts<P: Ordered + Copy + Owned>(slots: [Slot<P>]) -> List<Int> {
-  claim result.size == slots.size
-  claim are_widths(slots, result)
-
-  first = slots.first() else return []
-  var counts = List<Int>(), count = 0, latest_end = first.span.end
-  for at, slot in slots {
-    invariant counts.size <= at and is_break_at(slots, counts.size)
-    invariant every i in counts.size + 1..at { not is_break_at(slots, i) }
-    invariant are_widths(slots, counts)
-    invariant if at == 0 { count == 0 } else { is_width(slots, counts.size, at, count) }
-    invariant every i in 0..at { slots[i].span.end <= latest_end }
-    invariant any i in 0..max(at, 1) { slots[i].span.end == latest_end }
-
-    if latest_end <= slot.span.start {
-      counts.grow_to(at, count)
-      count = 0
-    }
-
-    count = max(count, slot.column + 1)
-    latest_end = max(latest_end, slot.span.end)
-  }
-
-  counts.grow_to(slots.size, count)
-  counts
-}
-
 // Moves the span at index `chosen` to column 0. The extent is that of its cluster.
 fn put_first<K: Copy + Owned, P: Ordered + Copy + Owned>(
   ordinary: [Placement<K, P>],
@@ -201,72 +90,12 @@ fn put_first<K: Copy + Owned, P: Ordered + Copy + Owned>(
     follows_choice(ordinary, chosen, extent, result)
   }
 
-  wanted = make_room(ordinary, chosen)
-  spec draft = Draft { layout: wanted }
-  prove is_rearranged(ordinary, draft.layout)
+  var wanted: List<Placement<K, P>> = copy ordinary
+  assign_columns(edit wanted, chosen)
   if wanted.all(each => each.column < each.column_count) { return wanted }
 
   // A cluster may take no more columns than it's deep, and a swap never needs more.
   swap_with_first(ordinary, extent, ordinary[chosen].column)
-}
-
-// Gives the chosen span column 0, and each other the lowest column that this one and the earlier
-// ones leave it. That can take more columns than the counts allow.
-fn make_room<K: Copy + Owned, P: Ordered + Copy + Owned>(
-  layout: [Placement<K, P>],
-  chosen: Int,
-) -> List<Placement<K, P>> {
-  require 0 <= chosen < layout.size
-  claim result.size == layout.size
-  claim is_rearranged(layout, result)
-  claim if is_by_start(layout) { makes_room(result, chosen) }
-
-  // A span may have to pass over column 0 while it's free, so the sweep only has those after it.
-  var rest = Columns<P> { held: Heap(), free: Heap() }, first_is_free_from = layout[0].span.start
-  var placements = List<Placement<K, P>>()
-  reserved = layout[chosen].span
-  for at, each in layout {
-    invariant placements.size == at
-    invariant is_rearranged(layout[..at], placements)
-    invariant if chosen < at { placements[chosen].column == 0 }
-    invariant if is_by_start(layout) { rest.is_valid() }
-    invariant if is_by_start(layout) {
-      every i in 0..at {
-        i == chosen or is_lowest_left(placements[..i], reserved, placements[i])
-      }
-    }
-
-    invariant if is_by_start(layout) and at < layout.size {
-      holds_rest(rest, placements, layout[at].span.start)
-    }
-
-    invariant if is_by_start(layout) and at < layout.size {
-      ends_first_column(placements, first_is_free_from, layout[at].span.start)
-    }
-
-    span = each.span
-    is_clear = span.end <= reserved.start or reserved.end <= span.start
-    if at == chosen or (is_clear and first_is_free_from <= span.start) {
-      first_is_free_from = span.end
-      placements.push(Placement { ..each, column: 0 })
-    } else {
-      rest.release(span.start)
-      prove if is_by_start(layout) { holds_rest(rest, placements, span.start) }
-      prove if is_by_start(layout) {
-        every held in rest.held.items() { overlap(held.span, span) }
-      }
-
-      prove if is_by_start(layout) { is_taken(placements, reserved, span, 0) }
-      slot = rest.hold(span)
-      prove if is_by_start(layout) {
-        is_lowest_left(placements, reserved, Placement { ..each, column: slot.column + 1 })
-      }
-
-      placements.push(Placement { ..each, column: slot.column + 1 })
-    }
-  }
-
-  placements
 }
 
 // Swaps a column with column 0, for the spans in a cluster's extent.
@@ -287,4 +116,159 @@ fn swap_with_first<K: Copy + Owned, P: Ordered + Copy + Owned>(
       each
     }
   })
+}
+
+// Gives the span at index `chosen`, if there is one, column 0. In order, each other span gets the
+// lowest column that the chosen one and the earlier ones leave it. The column counts aren't used.
+fn assign_columns<K: Owned, P: Ordered + Copy + Owned>(
+  edit layout: List<Placement<K, P>>,
+  chosen: Int?,
+) {
+  require chosen is none or (chosen is some(index) and 0 <= index < layout.size)
+
+  spec is_sorted = is_by_start(old layout)
+
+  // These two are only about numbers, so that guards can rest on them (see clusters.stet).
+  claim layout.size == (old layout).size
+  claim layout.all(each => 0 <= each.column < Int.max_value())
+
+  claim is_rearranged(old layout, layout)
+  claim if is_sorted { are_lowest(layout, chosen) }
+
+  if layout.is_empty() { return }
+  reserved = chosen.map(at => layout[at].span)
+
+  // A span may have to pass over column 0 while it's free, so that one is kept out of the heaps.
+  var first_is_free_from = layout[0].span.start, rest = Columns<P> { held: Heap(), free: Heap() }
+  for at in 0..layout.size {
+    invariant layout.size == (old layout).size
+    invariant every i in 0..at { 0 <= layout[i].column < Int.max_value() }
+    invariant is_rearranged(old layout, layout)
+    invariant if is_sorted {
+      rest.is_valid() and every i in 0..at { has_lowest_column(layout, chosen, i) }
+    }
+
+    invariant if is_sorted and at < layout.size {
+      holds_rest(rest, layout, at) and ends_first_column(layout, at, first_is_free_from)
+    }
+
+    span = layout[at].span
+    is_in_the_way = reserved is some(other) and other.start < span.end and span.start < other.end
+    spec before = layout
+    if at == chosen or (first_is_free_from <= span.start and not is_in_the_way) {
+      first_is_free_from = span.end
+      layout[at].column = 0
+    } else {
+      prove if is_sorted { is_taken(layout, chosen, at, 0) }
+      rest.release(span.start)
+      prove if is_sorted { holds_rest(rest, layout, at) }
+      proof if is_sorted { held_columns_are_taken(rest, layout, chosen, at) }
+      column = rest.hold(span.end)
+      layout[at].column = column
+    }
+
+    prove if is_sorted { has_lowest_column(layout, chosen, at) }
+    proof if is_sorted { lowest_columns_stay(before, layout, chosen, at) }
+  }
+}
+
+// The columns from 1 up that a sweep has used. Each is either held by a span, or free again. Both
+// kinds are kept in heaps, so a span takes O(log n) time however many are open.
+type Columns<P: Ordered + Copy + Owned> { held: Heap<Hold<P>>, free: Heap<Size> }
+
+// A column, and the end of the span that holds it.
+type Hold<P: Ordered + Copy + Owned> { column: Size, end: P }
+
+fn ends_sooner<P: Ordered + Copy + Owned>(a: Hold<P>, b: Hold<P>) -> Bool { a.end < b.end }
+
+fn is_lower(a: Size, b: Size) -> Bool { a < b }
+
+// Frees the columns of the spans that end at or before a point.
+fn Columns.release(edit self, point: P) {
+  spec before = (old self).held.items()
+  claim if (old self).is_valid() {
+    @is_valid() and @follows(before, point) and every hold in @held.items() { point < hold.end }
+  }
+
+  while @held.peek() is some(first) and first.end <= point {
+    decreases @held.size
+    invariant if (old self).is_valid() { @is_valid() }
+    invariant if (old self).is_valid() { @follows(before, point) }
+
+    @free.push(first.column, is_lower)
+    @held.pop(ends_sooner)
+  }
+
+  proof heap_root_is_minimum(@held.items(), ends_sooner)
+}
+
+// Gives the lowest column that isn't held to a span, until its end.
+fn Columns.hold(edit self, end: P) -> Size {
+  spec before = (old self).held.items()
+  claim is_permutation(@held.items(), before + [Hold { column: result, end }])
+  claim if (old self).is_valid() { @is_valid() and result >= 1 }
+  claim if (old self).is_valid() {
+    (every hold in before { hold.column != result }) and every column in 1..result {
+      any hold in before { hold.column == column }
+    }
+  }
+
+  column = @free.pop(is_lower) else @held.size + 1
+  proof if (old self).is_valid() { lower_columns_are_held(old self, column) }
+  @held.push(Hold { column, end }, ends_sooner)
+  column
+}
+
+// The number of columns that each span's cluster takes. A cluster's spans in view are connected
+// without the help of those that aren't, so it ends where all the spans so far have ended.
+fn column_counts<K: Owned, P: Ordered + Copy + Owned>(layout: [Placement<K, P>]) -> List<Int> {
+  require layout.all(each => 0 <= each.column < Int.max_value())
+  claim result.size == layout.size
+  claim are_widths(layout, result)
+
+  first = layout.first() else return []
+  var counts = List<Int>(), count = 0, latest_end = first.span.end
+  for at, each in layout {
+    invariant counts.size <= at and is_break_at(layout, counts.size)
+    invariant every i in counts.size + 1..at { not is_break_at(layout, i) }
+    invariant are_widths(layout, counts)
+    invariant if at == 0 { count == 0 } else { is_width(layout, counts.size, at, count) }
+    invariant every i in 0..at { layout[i].span.end <= latest_end }
+    invariant any i in 0..max(at, 1) { layout[i].span.end == latest_end }
+
+    if latest_end <= each.span.start {
+      counts.grow_to(at, count)
+      count = 0
+    }
+
+    count = max(count, each.column + 1)
+    latest_end = max(latest_end, each.span.end)
+  }
+
+  counts.grow_to(layout.size, count)
+  counts
+}
+
+fn set_counts<K: Owned, P: Ordered + Copy + Owned>(
+  edit layout: List<Placement<K, P>>,
+  counts: [Int],
+) {
+  require counts.size == layout.size
+  claim is_recounted(old layout, layout)
+  claim every at in 0..layout.size { layout[at].column_count == counts[at] }
+  claim if are_widths(old layout, counts) { are_widths(layout, counts) } by {
+    widths_stay(old layout, layout, counts)
+  }
+
+  claim if are_lowest(old layout, none) { are_lowest(layout, none) } by {
+    lowest_columns_stay(old layout, layout, none, layout.size)
+  }
+
+  for at in 0..layout.size {
+    invariant layout.size == counts.size
+    invariant is_recounted(old layout, layout)
+    invariant every i in 0..at { layout[i].column_count == counts[i] }
+
+    layout[at].column_count = counts[at]
+  }
 }

@@ -176,24 +176,45 @@ spec fn is_peak_of<P: Ordered + Copy + Owned>(
     and lasts_until_an_end(entries, window, peak.stretch)
 }
 
-// Whether no earlier span that overlaps this one has its column, and each lower column is held by
-// one.
+// Whether the span at `at` can't have a column, since it overlaps an earlier span there. The span
+// at `chosen`, if there is one, has column 0 wherever it comes.
+spec fn is_taken<K: Owned, P: Ordered + Owned>(
+  layout: [Placement<K, P>],
+  chosen: Int?,
+  at: Int,
+  column: Int,
+) -> Bool {
+  require 0 <= at < layout.size
+
+  span = layout[at].span
+  (any i in 0..at { overlap(layout[i].span, span) and layout[i].column == column })
+    or (column == 0
+      and chosen is some(i)
+      and 0 <= i < layout.size
+      and overlap(layout[i].span, span))
+}
+
+// Whether a span has the lowest column that isn't taken, or else is the chosen one and has
+// column 0.
 spec fn has_lowest_column<K: Owned, P: Ordered + Owned>(
   layout: [Placement<K, P>],
+  chosen: Int?,
   at: Int,
 ) -> Bool {
   opaque
 
   require 0 <= at < layout.size
 
-  Placement { span, column, .. } = layout[at]
+  column = layout[at].column
+  if at == chosen { return column == 0 }
   column >= 0
-    and (every i in 0..at {
-      not (overlap(layout[i].span, span) and layout[i].column == column)
-    })
-    and every lower in 0..column {
-      any i in 0..at { overlap(layout[i].span, span) and layout[i].column == lower }
-    }
+    and not is_taken(layout, chosen, at, column)
+    and every lower in 0..column { is_taken(layout, chosen, at, lower) }
+}
+
+// This settles every column.
+spec fn are_lowest<K: Owned, P: Ordered + Owned>(layout: [Placement<K, P>], chosen: Int?) -> Bool {
+  every at in 0..layout.size { has_lowest_column(layout, chosen, at) }
 }
 
 spec fn clipped<P: Ordered + Copy + Owned>(span: Span<P>, window: Span<P>) -> Span<P> {
@@ -260,38 +281,6 @@ spec fn are_apart<K: Owned, P: Ordered + Owned>(layout: [Placement<K, P>]) -> Bo
   }
 }
 
-// Whether a span can't have a column, since it overlaps an earlier one there, or the chosen one.
-spec fn is_taken<K: Owned, P: Ordered + Owned>(
-  earlier: [Placement<K, P>],
-  chosen: Span<P>,
-  span: Span<P>,
-  column: Int,
-) -> Bool {
-  (column == 0 and overlap(chosen, span))
-    or any each in earlier { overlap(each.span, span) and each.column == column }
-}
-
-spec fn is_lowest_left<K: Owned, P: Ordered + Owned>(
-  earlier: [Placement<K, P>],
-  chosen: Span<P>,
-  placement: Placement<K, P>,
-) -> Bool {
-  opaque
-
-  Placement { span, column, .. } = placement
-  column >= 0
-    and not is_taken(earlier, chosen, span, column)
-    and every lower in 0..column { is_taken(earlier, chosen, span, lower) }
-}
-
-// Whether the chosen span has column 0, and each other the lowest that this one and the earlier
-// ones leave it. That settles every column.
-spec fn makes_room<K: Owned, P: Ordered + Owned>(layout: [Placement<K, P>], chosen: Int) -> Bool {
-  0 <= chosen < layout.size and layout[chosen].column == 0 and every at in 0..layout.size {
-    at == chosen or is_lowest_left(layout[..at], layout[chosen].span, layout[at])
-  }
-}
-
 // Whether the spans in an extent have had a column swapped with column 0, and no others have moved.
 spec fn is_swapped<K: Owned, P: Ordered + Owned>(
   ordinary: [Placement<K, P>],
@@ -314,8 +303,6 @@ spec fn fits_counts<K: Owned, P: Ordered + Owned>(layout: [Placement<K, P>]) -> 
   every each in layout { each.column < each.column_count }
 }
 
-spec data Draft<K: Owned, P: Ordered + Owned> { layout: List<Placement<K, P>> }
-
 // Whether a layout is the one that makes room for the chosen span, if that fits the ordinary column
 // counts, and otherwise the ordinary one with two columns swapped in the chosen span's cluster.
 spec fn follows_choice<K: Owned, P: Ordered + Owned>(
@@ -328,11 +315,11 @@ spec fn follows_choice<K: Owned, P: Ordered + Owned>(
 
   require 0 <= chosen < ordinary.size
 
-  any wanted: Draft<K, P> {
-    is_rearranged(ordinary, wanted.layout)
-      and makes_room(wanted.layout, chosen)
-      and if fits_counts(wanted.layout) {
-        identical(layout, wanted.layout)
+  any wanted: List<Placement<K, P>> {
+    is_rearranged(ordinary, wanted)
+      and are_lowest(wanted, chosen)
+      and if fits_counts(wanted) {
+        identical(layout, wanted)
       } else {
         is_swapped(ordinary, extent, ordinary[chosen].column, layout)
       }

@@ -1,49 +1,6 @@
 // Why a layout still keeps its rules when a span is chosen.
 part of clusters
 
-spec fn is_by_start<K: Owned, P: Ordered + Owned>(layout: [Placement<K, P>]) -> Bool {
-  every j in 0..layout.size {
-    layout[j].span.start < layout[j].span.end
-      and every i in 0..j { layout[i].span.start <= layout[j].span.start }
-  }
-}
-
-// Whether a slot of the sweep that leaves out column 0 stands for a placement.
-spec fn stands_for<K: Owned, P: Ordered + Copy + Owned>(
-  slot: Slot<P>,
-  placement: Placement<K, P>,
-) -> Bool {
-  identical(slot.span, placement.span) and slot.column + 1 == placement.column
-}
-
-// Whether only these placements hold the columns after the first, and each that hasn't ended by a
-// point still does.
-spec fn holds_rest<K: Owned, P: Ordered + Copy + Owned>(
-  rest: Columns<P>,
-  placements: [Placement<K, P>],
-  point: P,
-) -> Bool {
-  (every slot in rest.held.items() {
-    any each in placements { stands_for(slot, each) }
-  })
-    and every each in placements {
-      each.column == 0
-        or each.span.end <= point
-        or any slot in rest.held.items() { stands_for(slot, each) }
-    }
-}
-
-// Whether a point is the latest end in column 0, or else comes by `start`.
-spec fn ends_first_column<K: Owned, P: Ordered + Owned>(
-  placements: [Placement<K, P>],
-  point: P,
-  start: P,
-) -> Bool {
-  (every each in placements {
-    if each.column == 0 { each.span.end <= point }
-  }) and (point <= start or any each in placements { each.column == 0 and each.span.end == point })
-}
-
 // Whether each span lies either in an extent or clear of it.
 spec fn cuts_none<K: Owned, P: Ordered + Owned>(
   extent: Span<P>,
@@ -55,12 +12,8 @@ spec fn cuts_none<K: Owned, P: Ordered + Owned>(
   }
 }
 
-spec fn are_all_lowest<K: Owned, P: Ordered + Owned>(layout: [Placement<K, P>]) -> Bool {
-  every at in 0..layout.size { has_lowest_column(layout, at) }
-}
-
 proof fn lowest_keeps_apart<K: Owned, P: Ordered + Owned>(layout: [Placement<K, P>]) {
-  require are_all_lowest(layout)
+  require are_lowest(layout, none)
   claim are_apart(layout)
 }
 
@@ -71,7 +24,7 @@ proof fn choice_is_first<K: Owned, P: Ordered + Owned>(
   layout: [Placement<K, P>],
 ) {
   require 0 <= chosen < ordinary.size, is_within(ordinary[chosen].span, extent)
-  require are_all_lowest(ordinary), cuts_none(extent, ordinary)
+  require are_lowest(ordinary, none), cuts_none(extent, ordinary)
   require follows_choice(ordinary, chosen, extent, layout)
   claim is_rearranged(ordinary, layout) and layout[chosen].column == 0 and are_apart(layout)
 }
@@ -99,8 +52,9 @@ proof fn room_spares_others<K: Owned, P: Ordered + Owned>(
   layout: [Placement<K, P>],
   count: Int,
 ) {
-  require is_rearranged(ordinary, layout), makes_room(layout, chosen), 0 <= count <= layout.size
-  require are_all_lowest(ordinary), cuts_none(extent, ordinary)
+  require is_rearranged(ordinary, layout), are_lowest(layout, chosen), 0 <= count <= layout.size
+  require 0 <= chosen < layout.size
+  require are_lowest(ordinary, none), cuts_none(extent, ordinary)
   require is_within(ordinary[chosen].span, extent)
   claim every at in 0..count {
     is_within(ordinary[at].span, extent) or layout[at].column == ordinary[at].column
@@ -120,11 +74,11 @@ proof fn choice_spares_others<K: Owned, P: Ordered + Owned>(
   layout: [Placement<K, P>],
 ) {
   require 0 <= chosen < ordinary.size, is_within(ordinary[chosen].span, extent)
-  require are_all_lowest(ordinary), cuts_none(extent, ordinary)
+  require are_lowest(ordinary, none), cuts_none(extent, ordinary)
   require follows_choice(ordinary, chosen, extent, layout)
   claim spares_others(ordinary, extent, layout)
 
-  if makes_room(layout, chosen) {
+  if are_lowest(layout, chosen) {
     room_spares_others(ordinary, chosen, extent, layout, layout.size)
   }
 }
@@ -137,7 +91,7 @@ proof fn column_is_still_needed<K: Owned, P: Ordered + Owned>(
   at: Int,
 ) {
   require is_rearranged(ordinary, layout), are_apart(layout), is_by_start(ordinary)
-  require 0 <= at < ordinary.size, has_lowest_column(ordinary, at)
+  require 0 <= at < ordinary.size, has_lowest_column(ordinary, none, at)
 
   spec column = ordinary[at].column
   claim any each in layout {
@@ -176,7 +130,7 @@ proof fn needs_as_many(before: [Int], after: [Int], highest: Int) {
 
   claim any column in after { column >= highest }
 
-  pigeonhole(range_list(0, highest + 1), column => column, before)
+  holds_as_many(before, highest)
   if every column in after { column < highest } {
     pigeonhole_in_range(after, column => column, 0, highest)
   }
@@ -199,7 +153,7 @@ proof fn cluster_keeps_count<K: Owned, P: Ordered + Copy + Owned>(
   layout: [Placement<K, P>],
   extent: Span<P>,
 ) {
-  require are_all_lowest(ordinary), is_by_start(ordinary), cuts_none(extent, ordinary)
+  require are_lowest(ordinary, none), is_by_start(ordinary), cuts_none(extent, ordinary)
   require counts_cluster(entries, window, ordinary, extent)
   require moves_within_counts(ordinary, layout), are_apart(layout)
   claim counts_cluster(entries, window, layout, extent)
@@ -225,7 +179,7 @@ proof fn choice_keeps_counts<K: Owned, P: Ordered + Copy + Owned>(
 ) {
   require 0 <= chosen < ordinary.size, is_within(ordinary[chosen].span, cluster.extent)
   require is_cluster(entries, cluster), every each in ordinary { has_span(entries, each.span) }
-  require are_all_lowest(ordinary),
+  require are_lowest(ordinary, none),
     is_by_start(ordinary),
     has_column_counts(entries, window, ordinary)
   require follows_choice(ordinary, chosen, cluster.extent, layout), are_apart(layout)

@@ -1,72 +1,117 @@
 // Why the sweep gives each span the lowest column that it can have.
 part of clusters
 
-spec fn are_by_start<P: Ordered + Copy + Owned>(spans: [Span<P>]) -> Bool {
-  every j in 0..spans.size {
-    spans[j].start < spans[j].end and every i in 0..j { spans[i].start <= spans[j].start }
+spec fn is_by_start<K: Owned, P: Ordered + Owned>(layout: [Placement<K, P>]) -> Bool {
+  every j in 0..layout.size {
+    layout[j].span.start < layout[j].span.end
+      and every i in 0..j { layout[i].span.start <= layout[j].span.start }
   }
 }
 
-// Whether a slot's column is the lowest that isn't held by an earlier one that overlaps it.
-spec fn is_lowest<P: Ordered + Copy + Owned>(earlier: [Slot<P>], slot: Slot<P>) -> Bool {
-  opaque
-
-  (every other in earlier {
-    if overlap(other.span, slot.span) { other.column != slot.column }
-  })
-    and every column in 0..slot.column {
-      any other in earlier { overlap(other.span, slot.span) and other.column == column }
-    }
-}
-
-spec fn are_lowest<P: Ordered + Copy + Owned>(slots: [Slot<P>]) -> Bool {
-  every at in 0..slots.size { is_lowest(slots[..at], slots[at]) }
-}
-
-// Whether the heaps are in order, and have each column from 0 up just once between them.
+// Whether the heaps are in order, and have each column from 1 up just once between them.
 spec fn Columns.is_valid(self) -> Bool {
   is_heap(@held.items(), ends_sooner) and is_heap(@free.items(), is_lower) and every column: Size {
-    @held.items().count(slot => slot.column == column) + @free.items().count_of(column)
-      == Int(column < @held.size + @free.size)
+    @held.items().count(hold => hold.column == column) + @free.items().count_of(column)
+      == Int(1 <= column <= @held.size + @free.size)
   }
 }
 
-// Whether only these slots hold columns, and each that hasn't ended by a point still does.
-spec fn Columns.follows(self, slots: [Slot<P>], point: P) -> Bool {
-  (every slot in @held.items() { slots.has(slot) })
-    and every slot in slots { slot.span.end <= point or @held.items().has(slot) }
+// Whether there are no holds but these, and each that hasn't ended by a point is still there.
+spec fn Columns.follows(self, holds: [Hold<P>], point: P) -> Bool {
+  (every hold in @held.items() { holds.has(hold) })
+    and every hold in holds { hold.end <= point or @held.items().has(hold) }
 }
 
 proof fn is_held_or_free<P: Ordered + Copy + Owned>(columns: Columns<P>, column: Size) {
-  require columns.is_valid(), column < columns.held.size + columns.free.size
+  require columns.is_valid(), 1 <= column <= columns.held.size + columns.free.size
   claim columns.free.items().has(column)
-    or any slot in columns.held.items() { slot.column == column }
+    or any hold in columns.held.items() { hold.column == column }
 }
 
 proof fn lower_columns_are_held<P: Ordered + Copy + Owned>(columns: Columns<P>, lowest: Size) {
   require columns.is_valid(), every column in columns.free.items() { lowest <= column }
-  require lowest == columns.held.size or columns.free.items().has(lowest)
-  claim every column in 0..lowest {
-    any slot in columns.held.items() { slot.column == column }
+  require lowest == columns.held.size + 1 or columns.free.items().has(lowest)
+  claim every column in 1..lowest {
+    any hold in columns.held.items() { hold.column == column }
   } by {
     is_held_or_free(columns, column)
   }
 }
 
-// Whether a layout has these slots' spans and columns.
-spec fn has_slots<K: Owned, P: Ordered + Copy + Owned>(
-  layout: [Placement<K, P>],
-  slots: [Slot<P>],
+spec fn is_held_by<K: Owned, P: Ordered + Copy + Owned>(
+  hold: Hold<P>,
+  placement: Placement<K, P>,
 ) -> Bool {
-  layout.size == slots.size and every at in 0..layout.size {
-    identical(layout[at].span, slots[at].span) and layout[at].column == slots[at].column
+  hold.column == placement.column and hold.end == placement.span.end
+}
+
+// Whether only the spans before `at` hold columns in the heaps, and each still does, unless it has
+// column 0 or has ended when the one at `at` starts.
+spec fn holds_rest<K: Owned, P: Ordered + Copy + Owned>(
+  rest: Columns<P>,
+  layout: [Placement<K, P>],
+  at: Int,
+) -> Bool {
+  require 0 <= at < layout.size
+
+  (every hold in rest.held.items() {
+    any i in 0..at { is_held_by(hold, layout[i]) }
+  })
+    and every i in 0..at {
+      layout[i].column == 0
+        or layout[i].span.end <= layout[at].span.start
+        or any hold in rest.held.items() { is_held_by(hold, layout[i]) }
+    }
+}
+
+// Whether the spans before `at` have left column 0 by a point. That's where one of them ends,
+// unless the span at `at` starts no earlier.
+spec fn ends_first_column<K: Owned, P: Ordered + Owned>(
+  layout: [Placement<K, P>],
+  at: Int,
+  point: P,
+) -> Bool {
+  require 0 <= at < layout.size
+
+  (every i in 0..at {
+    if layout[i].column == 0 { layout[i].span.end <= point }
+  })
+    and (point <= layout[at].span.start
+      or any i in 0..at { layout[i].column == 0 and layout[i].span.end == point })
+}
+
+// Once the spans that have ended are released, those that still hold a column overlap the next one.
+proof fn held_columns_are_taken<K: Owned, P: Ordered + Copy + Owned>(
+  rest: Columns<P>,
+  layout: [Placement<K, P>],
+  chosen: Int?,
+  at: Int,
+) {
+  require 0 <= at < layout.size, is_by_start(layout), holds_rest(rest, layout, at)
+  require every hold in rest.held.items() { layout[at].span.start < hold.end }
+  claim every hold in rest.held.items() { is_taken(layout, chosen, at, hold.column) }
+}
+
+// Whether two layouts have the same spans, and the same columns before an index.
+spec fn agree_before<K: Owned, P: Ordered + Owned>(
+  one: [Placement<K, P>],
+  other: [Placement<K, P>],
+  at: Int,
+) -> Bool {
+  one.size == other.size and every i in 0..one.size {
+    identical(one[i].span, other[i].span) and if i < at { one[i].column == other[i].column }
   }
 }
 
-proof fn layout_is_lowest<K: Owned, P: Ordered + Copy + Owned>(
-  layout: [Placement<K, P>],
-  slots: [Slot<P>],
+// A span's column doesn't depend on those of later spans, or on the counts.
+proof fn lowest_columns_stay<K: Owned, P: Ordered + Owned>(
+  before: [Placement<K, P>],
+  after: [Placement<K, P>],
+  chosen: Int?,
+  at: Int,
 ) {
-  require has_slots(layout, slots), are_lowest(slots)
-  claim every at in 0..layout.size { has_lowest_column(layout, at) }
+  require 0 <= at <= before.size, agree_before(before, after, at)
+  claim every i in 0..at {
+    if has_lowest_column(before, chosen, i) { has_lowest_column(after, chosen, i) }
+  }
 }

@@ -1,193 +1,214 @@
-// Why the slots between two breaks are a cluster's spans in view, and take as many columns as they
-// are deep.
+// Why a layout's spans between two breaks are those of a cluster that are in view, and take as many
+// columns as they are deep.
 part of clusters
 
-// Whether all the slots before this one have ended when it starts.
-spec fn is_break_at<P: Ordered + Copy + Owned>(slots: [Slot<P>], at: Int) -> Bool {
-  require 0 <= at <= slots.size
+// Whether all the spans before this one have ended when it starts.
+spec fn is_break_at<K: Owned, P: Ordered + Copy + Owned>(
+  layout: [Placement<K, P>],
+  at: Int,
+) -> Bool {
+  require 0 <= at <= layout.size
 
-  at == slots.size or every i in 0..at { slots[i].span.end <= slots[at].span.start }
+  at == layout.size or every i in 0..at { layout[i].span.end <= layout[at].span.start }
 }
 
-spec fn is_group<P: Ordered + Copy + Owned>(slots: [Slot<P>], first: Int, last: Int) -> Bool {
-  0 <= first < last <= slots.size
-    and is_break_at(slots, first)
-    and is_break_at(slots, last)
-    and every at in first + 1..last { not is_break_at(slots, at) }
+spec fn is_group<K: Owned, P: Ordered + Copy + Owned>(
+  layout: [Placement<K, P>],
+  first: Int,
+  last: Int,
+) -> Bool {
+  0 <= first < last <= layout.size
+    and is_break_at(layout, first)
+    and is_break_at(layout, last)
+    and every at in first + 1..last { not is_break_at(layout, at) }
 }
 
-// Whether a count is one more than the highest column among some slots.
-spec fn is_width<P: Ordered + Copy + Owned>(
-  slots: [Slot<P>],
+// Whether a count is one more than the highest column among some spans.
+spec fn is_width<K: Owned, P: Ordered + Copy + Owned>(
+  layout: [Placement<K, P>],
   first: Int,
   last: Int,
   count: Int,
 ) -> Bool {
-  require 0 <= first, last <= slots.size
+  require 0 <= first, last <= layout.size
 
-  (every i in first..last { slots[i].column < count })
-    and any i in first..last { slots[i].column == count - 1 }
+  (every i in first..last { layout[i].column < count })
+    and any i in first..last { layout[i].column == count - 1 }
 }
 
 // Whether each group that the counts cover has its width as its count.
-spec fn are_widths<P: Ordered + Copy + Owned>(slots: [Slot<P>], counts: [Int]) -> Bool {
+spec fn are_widths<K: Owned, P: Ordered + Copy + Owned>(
+  layout: [Placement<K, P>],
+  counts: [Int],
+) -> Bool {
   opaque
 
   every last in 0..=counts.size {
     every first in 0..last {
-      if is_group(slots, first, last) {
-        every at in first..last { is_width(slots, first, last, counts[at]) }
+      if is_group(layout, first, last) {
+        every at in first..last { is_width(layout, first, last, counts[at]) }
       }
     }
   }
 }
 
-// Whether the slots are just the spans in view, by their starts.
-spec fn shows_view<P: Ordered + Copy + Owned>(
+// Whether a layout has just the spans in view, by their starts.
+spec fn shows_view<K: Owned, P: Ordered + Copy + Owned>(
   entries: [Entry<P>],
   window: Span<P>,
-  slots: [Slot<P>],
+  layout: [Placement<K, P>],
 ) -> Bool {
-  (every j in 0..slots.size {
-    every i in 0..j { slots[i].span.start <= slots[j].span.start }
-  })
-    and (every slot in slots {
-      slot.span.start < slot.span.end
-        and is_in_view(slot.span, window)
-        and has_span(entries, slot.span)
+  is_by_start(layout)
+    and (every each in layout {
+      is_in_view(each.span, window) and has_span(entries, each.span)
     })
     and every entry in entries {
       if is_in_view(entry.span, window) {
-        any slot in slots { slot.span == entry.span }
+        any each in layout { each.span == entry.span }
       }
     }
 }
 
-// Whether as many slots as spans are open at each point of a window.
-spec fn has_depths<P: Ordered + Copy + Owned>(
+// Whether a layout has as many spans open as the map does, at each point of a window.
+spec fn has_depths<K: Owned, P: Ordered + Copy + Owned>(
   entries: [Entry<P>],
   window: Span<P>,
-  slots: [Slot<P>],
+  layout: [Placement<K, P>],
 ) -> Bool {
   every point: P {
     if covers(window, point) {
-      slots.count(slot => covers(slot.span, point)) == open_at(entries, point)
+      layout.count(each => covers(each.span, point)) == open_at(entries, point)
     }
   }
 }
 
-// Whether the slots from `first` up to `last` are just those that lie in an extent.
-spec fn fills<P: Ordered + Copy + Owned>(
-  slots: [Slot<P>],
+// Whether the spans from `first` up to `last` are just those that lie in an extent.
+spec fn fills<K: Owned, P: Ordered + Copy + Owned>(
+  layout: [Placement<K, P>],
   first: Int,
   last: Int,
   extent: Span<P>,
 ) -> Bool {
-  0 <= first < last <= slots.size and every at in 0..slots.size {
+  0 <= first < last <= layout.size and every at in 0..layout.size {
     if at < first {
-      slots[at].span.end <= extent.start
+      layout[at].span.end <= extent.start
     } else if at < last {
-      is_within(slots[at].span, extent)
+      is_within(layout[at].span, extent)
     } else {
-      extent.end <= slots[at].span.start
+      extent.end <= layout[at].span.start
     }
   }
 }
 
-spec fn slots_before<P: Ordered + Copy + Owned>(slots: [Slot<P>], point: P) -> Int {
-  slots.find_where(slot => point <= slot.span.start) else slots.size
+spec fn count_starting_before<K: Owned, P: Ordered + Copy + Owned>(
+  layout: [Placement<K, P>],
+  point: P,
+) -> Int {
+  layout.find_where(each => point <= each.span.start) else layout.size
 }
 
-proof fn extent_is_filled<P: Ordered + Copy + Owned>(
+proof fn extent_is_filled<K: Owned, P: Ordered + Copy + Owned>(
   entries: [Entry<P>],
   window: Span<P>,
-  slots: [Slot<P>],
+  layout: [Placement<K, P>],
   extent: Span<P>,
   at: Int,
 ) {
-  require shows_view(entries, window, slots), is_extent(entries, extent)
-  require 0 <= at < slots.size, is_within(slots[at].span, extent)
+  require shows_view(entries, window, layout), is_extent(entries, extent)
+  require 0 <= at < layout.size, is_within(layout[at].span, extent)
 
-  spec first = slots_before(slots, extent.start)
-  spec last = slots_before(slots, extent.end)
-  claim first <= at < last and fills(slots, first, last, extent)
+  spec first = count_starting_before(layout, extent.start)
+  spec last = count_starting_before(layout, extent.end)
+  claim first <= at < last and fills(layout, first, last, extent)
 
-  prove every slot in slots {
-    if overlap(slot.span, extent) { is_within(slot.span, extent) }
+  prove every each in layout {
+    if overlap(each.span, extent) { is_within(each.span, extent) }
   }
 }
 
-// A break between two of a cluster's slots would lie inside the window. So the span that bridges it
+// A break between two of a cluster's spans would lie inside the window. So the span that bridges it
 // would be in view too.
-proof fn cluster_is_group<P: Ordered + Copy + Owned>(
+proof fn cluster_is_group<K: Owned, P: Ordered + Copy + Owned>(
   entries: [Entry<P>],
   window: Span<P>,
-  slots: [Slot<P>],
+  layout: [Placement<K, P>],
   extent: Span<P>,
   first: Int,
   last: Int,
 ) {
-  require shows_view(entries, window, slots), is_extent(entries, extent)
-  require fills(slots, first, last, extent)
-  claim is_group(slots, first, last)
+  require shows_view(entries, window, layout), is_extent(entries, extent)
+  require fills(layout, first, last, extent)
+  claim is_group(layout, first, last)
 
-  prove every at in first + 1..last { not is_break_at(slots, at) } by {
-    spec point = slots[at].span.start
-    if slots[at - 1].span.end <= point {
+  prove every at in first + 1..last { not is_break_at(layout, at) } by {
+    spec point = layout[at].span.start
+    if layout[at - 1].span.end <= point {
       prove window.start < point < window.end and is_bridged(entries, point)
     }
   }
 }
 
-// The slots that are open at a point all have different columns.
-proof fn depth_fits<P: Ordered + Copy + Owned>(slots: [Slot<P>], point: P, count: Int) {
-  require are_lowest(slots), count >= 0
-  require every slot in slots {
-    if covers(slot.span, point) { slot.column < count }
+// The spans that are open at a point all have different columns.
+proof fn depth_fits<K: Owned, P: Ordered + Copy + Owned>(
+  layout: [Placement<K, P>],
+  point: P,
+  count: Int,
+) {
+  require are_lowest(layout, none), count >= 0
+  require every each in layout {
+    if covers(each.span, point) { each.column < count }
   }
 
-  claim slots.count(slot => covers(slot.span, point)) <= count
+  claim layout.count(each => covers(each.span, point)) <= count
 
-  pigeonhole_in_range(slots.filter(slot => covers(slot.span, point)), slot => slot.column, 0, count)
+  pigeonhole_in_range(
+    layout.filter(each => covers(each.span, point)),
+    each => each.column,
+    0,
+    count,
+  )
 }
 
-// Where a slot comes into view, each column up to its own is held by a slot that's open.
-proof fn column_is_needed<P: Ordered + Copy + Owned>(
-  entries: [Entry<P>],
+// Where a span comes into view, each column up to its own is held by a span that's open.
+proof fn column_is_needed<K: Owned, P: Ordered + Copy + Owned>(
   window: Span<P>,
-  slots: [Slot<P>],
+  layout: [Placement<K, P>],
   at: Int,
 ) {
-  require shows_view(entries, window, slots), are_lowest(slots), 0 <= at < slots.size
+  require is_by_start(layout), every each in layout { is_in_view(each.span, window) }
+  require 0 <= at < layout.size, has_lowest_column(layout, none, at)
 
-  spec point = max(slots[at].span.start, window.start)
-  claim slots.count(slot => covers(slot.span, point)) > slots[at].column
+  spec point = max(layout[at].span.start, window.start)
+  claim layout.count(each => covers(each.span, point)) > layout[at].column
 
-  columns_are_counted(slots, point, slots[at].column + 1)
+  spec highest = layout[at].column
+  spec open = layout.filter(each => covers(each.span, point))
+  spec held = open.map(each => each.column)
+  prove every column in 0..highest + 1 { held.has(column) }
+  holds_as_many(held, highest)
 }
 
-proof fn columns_are_counted<P: Ordered + Copy + Owned>(slots: [Slot<P>], point: P, count: Int) {
-  require every column in 0..count {
-    any slot in slots { covers(slot.span, point) and slot.column == column }
-  }
+// A list that has each column from 0 to the highest has at least as many items.
+proof fn holds_as_many(columns: [Int], highest: Int) {
+  require every column in 0..highest + 1 { columns.has(column) }
+  claim columns.size > highest
 
-  claim slots.count(slot => covers(slot.span, point)) >= count
-
-  spec open = slots.filter(slot => covers(slot.span, point))
-  pigeonhole(range_list(0, count), column => column, open.map(slot => Int(slot.column)))
+  pigeonhole(range_list(0, highest + 1), column => column, columns)
 }
 
-proof fn width_is_depth<P: Ordered + Copy + Owned>(
+proof fn width_is_depth<K: Owned, P: Ordered + Copy + Owned>(
   entries: [Entry<P>],
   window: Span<P>,
-  slots: [Slot<P>],
+  layout: [Placement<K, P>],
   extent: Span<P>,
   first: Int,
   last: Int,
   count: Int,
 ) {
-  require shows_view(entries, window, slots), has_depths(entries, window, slots), are_lowest(slots)
-  require fills(slots, first, last, extent), is_width(slots, first, last, count)
+  require shows_view(entries, window, layout),
+    has_depths(entries, window, layout),
+    are_lowest(layout, none)
+  require fills(layout, first, last, extent), is_width(layout, first, last, count)
 
   spec visible = clipped(extent, window)
   claim is_depth(entries, visible, count)
@@ -195,17 +216,17 @@ proof fn width_is_depth<P: Ordered + Copy + Owned>(
   prove every point: P {
     if covers(visible, point) { open_at(entries, point) <= count }
   } by {
-    depth_fits(slots, point, count)
+    depth_fits(layout, point, count)
   }
 
   prove every at in first..last {
     any point: P {
-      covers(visible, point) and open_at(entries, point) > slots[at].column
+      covers(visible, point) and open_at(entries, point) > layout[at].column
     }
   } by {
-    column_is_needed(entries, window, slots, at)
-    spec point = max(slots[at].span.start, window.start)
-    prove covers(visible, point) and open_at(entries, point) > slots[at].column
+    column_is_needed(window, layout, at)
+    spec point = max(layout[at].span.start, window.start)
+    prove covers(visible, point) and open_at(entries, point) > layout[at].column
   }
 }
 
@@ -213,39 +234,39 @@ proof fn keys_show_view<K: Key + Copy + Owned, P: Ordered + Copy + Owned>(
   map: SpanMap<K, P>,
   window: Span<P>,
   keys: [K],
-  slots: [Slot<P>],
+  layout: [Placement<K, P>],
 ) {
-  require map.is_valid(), map.lists_view(window, keys), slots.size == keys.size
-  require every at in 0..keys.size { map.get(keys[at]) == slots[at].span }
+  require map.is_valid(), map.lists_view(window, keys), layout.size == keys.size
+  require every at in 0..keys.size { map.get(keys[at]) == layout[at].span }
 
   spec entries = map.entries.values()
-  claim shows_view(entries, window, slots) and has_depths(entries, window, slots)
+  claim shows_view(entries, window, layout) and has_depths(entries, window, layout)
 
   prove every point: P {
     if covers(window, point) {
-      slots.count(slot => covers(slot.span, point)) == open_at(entries, point)
+      layout.count(each => covers(each.span, point)) == open_at(entries, point)
     }
   } by {
     keys_count_spans(map, keys, point)
-    slots_count_keys(map, keys, slots, point)
+    layout_counts_keys(map, keys, layout, point)
   }
 }
 
-proof fn slots_count_keys<K: Key + Copy + Owned, P: Ordered + Copy + Owned>(
+proof fn layout_counts_keys<K: Key + Copy + Owned, P: Ordered + Copy + Owned>(
   map: SpanMap<K, P>,
   keys: [K],
-  slots: [Slot<P>],
+  layout: [Placement<K, P>],
   point: P,
 ) {
-  require slots.size == keys.size
+  require layout.size == keys.size
   require every at in 0..keys.size {
-    map.is_open(keys[at], point) == covers(slots[at].span, point)
+    map.is_open(keys[at], point) == covers(layout[at].span, point)
   }
 
-  claim slots.count(slot => covers(slot.span, point)) == keys.count(key => map.is_open(key, point))
+  claim layout.count(each => covers(each.span, point)) == keys.count(key => map.is_open(key, point))
 
   if not keys.is_empty() {
-    slots_count_keys(map, keys[..keys.size - 1], slots[..keys.size - 1], point)
+    layout_counts_keys(map, keys[..keys.size - 1], layout[..keys.size - 1], point)
   }
 }
 
@@ -253,35 +274,33 @@ proof fn count_is_depth<K: Owned, P: Ordered + Copy + Owned>(
   entries: [Entry<P>],
   window: Span<P>,
   layout: [Placement<K, P>],
-  slots: [Slot<P>],
   counts: [Int],
   extent: Span<P>,
   at: Int,
 ) {
-  require shows_view(entries, window, slots), has_depths(entries, window, slots), are_lowest(slots)
-  require has_slots(layout, slots), counts.size == slots.size, are_widths(slots, counts)
-  require 0 <= at < slots.size, is_extent(entries, extent), is_within(layout[at].span, extent)
+  require shows_view(entries, window, layout), has_depths(entries, window, layout)
+  require are_lowest(layout, none), counts.size == layout.size, are_widths(layout, counts)
+  require 0 <= at < layout.size, is_extent(entries, extent), is_within(layout[at].span, extent)
   claim is_depth(entries, clipped(extent, window), counts[at])
   claim takes_columns(layout, extent, counts[at])
 
-  spec first = slots_before(slots, extent.start)
-  spec last = slots_before(slots, extent.end)
+  spec first = count_starting_before(layout, extent.start)
+  spec last = count_starting_before(layout, extent.end)
 
-  // An extent cuts no span, so its slots come one after another.
-  extent_is_filled(entries, window, slots, extent, at)
-  cluster_is_group(entries, window, slots, extent, first, last)
-  width_is_depth(entries, window, slots, extent, first, last, counts[at])
+  // An extent cuts no span, so its spans come one after another.
+  extent_is_filled(entries, window, layout, extent, at)
+  cluster_is_group(entries, window, layout, extent, first, last)
+  width_is_depth(entries, window, layout, extent, first, last, counts[at])
 }
 
 proof fn layout_is_counted<K: Owned, P: Ordered + Copy + Owned>(
   entries: [Entry<P>],
   window: Span<P>,
   layout: [Placement<K, P>],
-  slots: [Slot<P>],
   counts: [Int],
 ) {
-  require shows_view(entries, window, slots), has_depths(entries, window, slots), are_lowest(slots)
-  require has_slots(layout, slots), counts.size == slots.size, are_widths(slots, counts)
+  require shows_view(entries, window, layout), has_depths(entries, window, layout)
+  require are_lowest(layout, none), counts.size == layout.size, are_widths(layout, counts)
   require every at in 0..layout.size { layout[at].column_count == counts[at] }
   claim has_column_counts(entries, window, layout)
 
@@ -294,7 +313,26 @@ proof fn layout_is_counted<K: Owned, P: Ordered + Copy + Owned>(
           and takes_columns(layout, extent, counts[at])
       }
     } by {
-      count_is_depth(entries, window, layout, slots, counts, extent, at)
+      count_is_depth(entries, window, layout, counts, extent, at)
     }
   }
+}
+
+// Whether two layouts differ only in their column counts.
+spec fn is_recounted<K: Owned, P: Ordered + Owned>(
+  before: [Placement<K, P>],
+  after: [Placement<K, P>],
+) -> Bool {
+  agree_before(before, after, before.size)
+    and every at in 0..before.size { identical(before[at].key, after[at].key) }
+}
+
+// The widths don't depend on the counts that a layout holds.
+proof fn widths_stay<K: Owned, P: Ordered + Copy + Owned>(
+  before: [Placement<K, P>],
+  after: [Placement<K, P>],
+  counts: [Int],
+) {
+  require agree_before(before, after, before.size), are_widths(before, counts)
+  claim are_widths(after, counts)
 }
