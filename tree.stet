@@ -516,8 +516,6 @@ pub spec fn starts_between<P: Ordered + Copy + Owned>(
 ) -> [Endpoint<P>] {
   opaque
 
-  claim if is_ordered(items) { is_ordered(result) }
-
   (from, to) = (max(first, 0), min(last, items.size))
   if from < to { items[from..to].filter(item => item.is_start) } else { [] }
 }
@@ -529,8 +527,6 @@ pub spec fn starts_ending_after<P: Ordered + Copy + Owned>(
   point: P,
 ) -> [Endpoint<P>] {
   opaque
-
-  claim if is_ordered(items) { is_ordered(result) }
 
   items[..min(max(gap, 0), items.size)].filter(item => item.is_start_ending_after(point))
 }

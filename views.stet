@@ -27,6 +27,7 @@ pub fn SpanMap.keys_starting_in(self, window: Span<P>) -> List<K> {
   @endpoints.collect_starts(first, last, edit serials)
   proof if @is_valid() {
     spec starts = tree.starts_between(@endpoints.items(), first, last)
+    searches_keep_order(@endpoints.items(), first, last, window.start)
     starts_name_keys(self, starts, start => low <= start < high)
   }
 
@@ -90,6 +91,7 @@ fn SpanMap.keys_ending_after(self, bound: Endpoint<P>, point: P) -> List<K> {
   @endpoints.collect_ending_after(gap, point, edit serials)
   proof if @is_valid() {
     spec starts = tree.starts_ending_after(@endpoints.items(), gap, point)
+    searches_keep_order(@endpoints.items(), 0, gap, point)
     starts_name_keys(self, starts, start => start < bound and point < start.span_end)
   }
 

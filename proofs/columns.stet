@@ -28,9 +28,15 @@ proof fn is_held_or_free<P: Ordered + Copy + Owned>(columns: Columns<P>, column:
     or any hold in columns.held.items() { hold.column == column }
 }
 
+// The lowest free column, or else a new one, is the lowest that isn't held.
 proof fn lower_columns_are_held<P: Ordered + Copy + Owned>(columns: Columns<P>, lowest: Size) {
-  require columns.is_valid(), every column in columns.free.items() { lowest <= column }
-  require lowest == columns.held.size + 1 or columns.free.items().has(lowest)
+  spec free = columns.free.items()
+
+  require columns.is_valid(), every column in free { lowest <= column }
+  require if free.is_empty() { lowest == columns.held.size + 1 } else { free.has(lowest) }
+
+  claim 1 <= lowest <= columns.held.size + columns.free.size + 1
+  claim every hold in columns.held.items() { hold.column != lowest }
   claim every column in 1..lowest {
     any hold in columns.held.items() { hold.column == column }
   } by {

@@ -8,6 +8,18 @@ spec fn SpanMap.is_named(self, start: Endpoint<P>) -> Bool {
     and entry.opening() == start
 }
 
+// Either search of the tree keeps the endpoints' order. A caller could prove that, but only slowly.
+proof fn searches_keep_order<P: Ordered + Copy + Owned>(
+  items: [Endpoint<P>],
+  first: Int,
+  last: Int,
+  point: P,
+) {
+  require is_ordered(items)
+  claim is_ordered(tree.starts_between(items, first, last))
+  claim is_ordered(tree.starts_ending_after(items, last, point))
+}
+
 // Each listing finds the starts that pass some test. Each of those names a key, and no key whose
 // start passes is left out.
 proof fn starts_name_keys<K: Key + Copy + Owned, P: Ordered + Copy + Owned>(
