@@ -1,20 +1,30 @@
-// A keyed collection of spans that keeps track of the clusters formed by chains of overlap, as a
-// calendar, a log viewer or a sequence browser needs to.
+// A keyed collection of spans, for a calendar, a log viewer or a sequence browser. It keeps track
+// of the clusters that chains of overlap form, and previews how removing a span would split one.
+// For a window, it lists the spans in view, finds where they're busiest, and lays them out in
+// columns.
 //
 //     var day = SpanMap<Text, Int>.new()
 //     day.add("standup", 900, 930)
 //     day.add("review", 915, 1000)
 //     day.cluster_of("review")  // From 900 to 1000, with a depth of 2 and a size of 2.
+//     day.layout(Span { start: 900, end: 1200 })  // The standup in column 0, the review in 1.
 //
-// In the costs below, n is the number of spans in the map. rules.stet defines the words that the
-// claims use, and tree.stet explains gaps and levels.
+// In each call's cost, n is the number of spans in the map.
 
-// A user's release has to prove some of a package's claims again for its own types, even if it
-// doesn't rely on them: a `proved require`, those behind a `must` line, and, once the user has any
-// claim at all, those that a type makes of every value. For float points that fails, unless they're
-// only about numbers, as Tree's are. So guards are proved from short claims about numbers, and what
-// depends on the order of points is claimed only of a map that `is_valid`. test/importer.sh checks
-// the result.
+// This file has the public types, and each job has a part of its own, below. rules.stet defines the
+// words that the claims use, and tree.stet explains gaps and levels.
+//
+// Some of the claims are false for a point that can hold a NaN, so a user mustn't be made to prove
+// them. But a user's release proves three kinds of claim again, for the user's own types, whether
+// or not the user relies on them:
+//
+// - Each `proved require`. So the package has none.
+// - Those that a `must` line needs. So it has no such line either.
+// - Those that a type makes of every value, once the user has any claim at all. So Tree's are only
+//   about numbers, and whatever depends on the order of points is claimed only if `is_valid()`.
+//
+// For the same reason, guards are proved from short claims about numbers. test/importer.sh checks
+// that a program with float points can still be released.
 
 pub module
 
