@@ -340,8 +340,10 @@ pub fn Tree.insert(edit self, take endpoint: Endpoint<P>) {
   prove node.height_difference() <= 2 and old @height - 1 <= node.taller_side() <= old @height
   prove node.height_difference() <= 1 or node.taller_side() == old @height
 
-  // The sides' latest ends are right, and so is the one that's handed on.
+  // The sides' latest ends are right.
   prove if (old self).knows_ends() { node.sides_know_ends() }
+
+  // So is the one that's handed on.
   prove if (old self).knows_ends() { is_latest_end(node.items(), latest_end) }
   @put_root(latest_end, node)
 }
@@ -377,12 +379,13 @@ pub fn Tree.remove(edit self, index: Int) -> Endpoint<P> {
   }
 
   prove node.height_difference() <= 2 and old @height - 2 <= node.taller_side() <= old @height - 1
-  prove node.height_difference() <= 1 or node.taller_side() == old @height - 1
   prove removed == before[index] and node.items() == before[..index] + before[index + 1..]
 
-  // The sides' latest ends are right, and so is the one that's handed on.
+  // The sides' latest ends are right.
   prove if (old self).knows_ends() { node.sides_know_ends() }
   if removed.ends_last(latest_end) { latest_end = node.latest_end() }
+
+  // So is the one that's handed on.
   prove if (old self).knows_ends() { is_latest_end(node.items(), latest_end) }
   @put_root(latest_end, node)
   removed

@@ -120,10 +120,6 @@ proof fn extent_is_filled<K: Owned, P: Ordered + Copy + Owned>(
   spec first = count_starting_before(layout, extent.start)
   spec last = count_starting_before(layout, extent.end)
   claim first <= at < last and fills(layout, first, last, extent)
-
-  prove every each in layout {
-    if overlap(each.span, extent) { is_within(each.span, extent) }
-  }
 }
 
 // A break between two of a cluster's spans would lie inside the window. So the span that bridges it
@@ -184,7 +180,6 @@ proof fn column_is_needed<K: Owned, P: Ordered + Copy + Owned>(
   spec highest = layout[at].column
   spec open = layout.filter(each => covers(each.span, point))
   spec held = open.map(each => each.column)
-  prove every column in 0..highest + 1 { held.has(column) }
   holds_as_many(held, highest)
 }
 

@@ -294,7 +294,6 @@ proof fn preview_begins<K: Key + Copy + Owned, P: Ordered + Copy + Owned>(
   claim map.has_previewed(removal, from, [])
 
   span_is_placed(items, map.entries.values(), removal.entry, removal.opened, removal.closing)
-  rest_is_indexed(items, map.entries.values(), removal.entry, removal.opened, removal.closing)
 }
 
 proof fn preview_goes_on<K: Key + Copy + Owned, P: Ordered + Copy + Owned>(

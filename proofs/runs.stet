@@ -63,7 +63,6 @@ proof fn run_has_edges<P: Ordered + Copy + Owned>(
     and items[first].point < items[last - 1].point
 
   level_steps(items, first)
-  level_steps(items, last - 1)
 }
 
 // Each span has both of its endpoints in a run, or else lies clear of it.
@@ -268,7 +267,6 @@ proof fn run_holds_spans<P: Ordered + Copy + Owned>(
     }
   } by {
     run_holds_span(items, entries, first, last, entry)
-    has_both_ends(items, entries)
   }
 }
 
